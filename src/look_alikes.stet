@@ -1,0 +1,118 @@
+// Decides which names look alike. Each name is reduced to a key, and two names match if their keys
+// are equal.
+import unicode
+
+// What a name is compared by. It's never shown to anyone.
+pub type Key = Text
+
+pub type LookAlikes {
+  // Swaps of one character for another. These come first, and reach under accents, so that a table
+  // which pairs two letters also pairs their accented forms.
+  characters: Swaps,
+  // The rest of the table: accented letters, and letters that look like several, as m does "rn".
+  letters: Swaps,
+}
+
+pub type TableProblem = empty_entry | tangled(first: Text, second: Text)
+
+TableProblem is Shown {
+  fn text(self) -> Text {
+    match self {
+      :empty_entry => "the look-alike table has an entry that's empty or invisible"
+      :tangled(first, second) =>
+        "the look-alike table can't match \"{first}\" with \"{second}\": each row needs a single "
+          + "letter, which may look like only one run of other letters"
+    }
+  }
+}
+
+// Each row lists spellings that look alike. Rows that share a spelling are joined, and the order of
+// the rows and of their entries doesn't matter.
+pub fn LookAlikes.new(rows: [List<Text>]) -> LookAlikes {
+  folded = rows.map(row => row.map(entry => fold(entry)).sorted()).sorted()
+  if folded.any(row => row.any(entry => entry.is_empty())) { fail TableProblem.empty_entry }
+
+  characters = Swaps.new(folded.map(row => row.filter(entry => entry.char_count() == 1)))
+  letters = Swaps.new(folded.map(row => row.map(entry => characters.swap_characters(entry))))
+  LookAlikes { characters, letters }
+}
+
+pub fn LookAlikes.key(self, name: Str) -> Key {
+  @letters.swap_letters(@characters.swap_characters(fold(name)))
+}
+
+// Removes the differences that never count: case, width, invisible characters, and how an accent
+// was typed.
+fn fold(text: Str) -> Text {
+  if text.is_ascii() { return text.lower_ascii() }
+
+  var visible = ""
+  for character in text.chars {
+    if not unicode.is_default_ignorable(character) { visible.push_char(character) }
+  }
+
+  unicode.nfkd(unicode.fold_full(unicode.nfkd(visible)))
+}
+
+// Maps a letter, with its accents, to the letters that stand for it. No replacement has a letter
+// that is itself replaced, so one pass is enough.
+//
+// A letter is spelled out (m becomes "rn") and a run is never shortened, since runs can overlap:
+// "vvv" has to match both "wv" and "vw".
+type Swaps { by_letter: Map<Text, Text> }
+
+fn Swaps.new(rows: [List<Text>]) -> Swaps {
+  var pairs = List<(Text, Text)>()
+  for row in rows {
+    shortest = row.min_by(entry => unicode.grapheme_count(entry)) else continue
+    for entry in row { pairs.push((shortest, entry)) }
+  }
+
+  // Short pairs go first, because a letter that has been spelled out can't be paired again.
+  pairs.sort_by(((_, entry)) => unicode.grapheme_count(entry))
+
+  var swaps = Swaps { by_letter: Map() }
+  for (first, second) in pairs { swaps.join(first, second) }
+  for (first, second) in pairs {
+    if swaps.swap_letters(first) != swaps.swap_letters(second) {
+      fail TableProblem.tangled(first, second)
+    }
+  }
+
+  swaps
+}
+
+// Makes two spellings match, if one of them comes down to a letter that the other doesn't have.
+fn Swaps.join(edit self, first: Str, second: Str) {
+  a = @swap_letters(first)
+  b = @swap_letters(second)
+  (letter, replacement) = if unicode.grapheme_count(b) == 1 { (b, a) } else { (a, b) }
+  if unicode.grapheme_count(letter) != 1 { return }
+  if unicode.graphemes(replacement).any(part => part == letter) { return }
+
+  only_this = Swaps { by_letter: Map.of_pairs([(letter, replacement)]) }
+  for _, edit earlier in @by_letter {
+    if earlier.contains(letter) { earlier = only_this.swap_letters(earlier) }
+  }
+
+  @by_letter[letter] = replacement
+}
+
+fn Swaps.swap_letters(self, text: Str) -> Text {
+  var swapped = ""
+  for letter in unicode.graphemes(text) { @add_swapped(letter, edit swapped) }
+  swapped
+}
+
+fn Swaps.swap_characters(self, text: Str) -> Text {
+  var swapped = ""
+  for (at, character) in unicode.char_indices(text) {
+    @add_swapped(text[at..at + character.utf8_size()], edit swapped)
+  }
+
+  swapped
+}
+
+fn Swaps.add_swapped(self, letter: Str, edit swapped: Text) {
+  if @by_letter.get(letter) is some(other) { swapped.add(other) } else { swapped.add(letter) }
+}
