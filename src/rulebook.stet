@@ -1,0 +1,85 @@
+// Decides which names anyone may have.
+import unicode
+import ./look_alikes { Key, LookAlikes }
+
+pub type Kind = character | guild
+
+pub type Length = Int where it >= 1, "must be at least 1"
+
+// What the game accepts as a name. Lengths count Unicode code points.
+pub data Format {
+  min_length: Length,
+  max_length: Length,
+  allows_digits: Bool = true,
+  punctuation: Text = "",  // The characters that are allowed besides letters and digits.
+} where min_length <= max_length, "min_length is above max_length"
+
+pub data Formats {
+  character: Format = Format { min_length: 2, max_length: 16 },
+  guild: Format = Format { min_length: 2, max_length: 24, punctuation: " '-" },
+}
+
+pub table Fault | message: Str {
+  too_short     | "is too short"
+  too_long      | "is too long"
+  bad_character | "has a character that names can't have"
+  bad_spacing   | "has a space at one end, or two in a row"
+  no_letters    | "has no letter or digit"
+  reserved      | "is reserved, or looks like a reserved name"
+}
+
+pub type Rulebook { formats: Formats, look_alikes: LookAlikes, reserved: Set<Key> }
+
+pub fn Rulebook.new(formats: Formats, look_alike_rows: [List<Text>], reserved: [Text]) -> Rulebook {
+  look_alikes = LookAlikes.new(look_alike_rows)
+  reserved_keys = Set.of(reserved.map(name => look_alikes.key(unicode.trim(name))))
+  Rulebook { formats, look_alikes, reserved: reserved_keys }
+}
+
+pub fn Rulebook.format(self, kind: Kind) -> read Format {
+  match kind {
+    :character => @formats.character
+    :guild => @formats.guild
+  }
+}
+
+// Two names match if their keys are equal.
+pub fn Rulebook.key(self, name: Str) -> Key { @look_alikes.key(name) }
+
+// Returns the reason that no character, or no guild, may have this name.
+pub fn Rulebook.fault(self, kind: Kind, name: Str) -> Fault? {
+  if @reserved.has(@key(name)) { return :reserved }
+  @format(kind).fault(name)
+}
+
+fn Format.fault(self, name: Str) -> Fault? {
+  length = name.char_count()
+  if length < @min_length { return :too_short }
+  if length > @max_length { return :too_long }
+  if name.starts_with(" ") or name.ends_with(" ") or name.contains("  ") { return :bad_spacing }
+
+  var follows_letter = false, has_letter_or_digit = false
+  for character in name.chars {
+    is_letter = is_visible_letter(character) or (follows_letter and is_accent(character))
+    if is_letter or (@allows_digits and unicode.is_digit(character)) {
+      has_letter_or_digit = true
+    } else if not @punctuation.chars.any(allowed => allowed == character) {
+      return :bad_character
+    }
+
+    follows_letter = is_letter
+  }
+
+  if has_letter_or_digit { none } else { :no_letters }
+}
+
+// Unicode has a few letters that are blank, such as the Hangul filler.
+fn is_visible_letter(character: Char) -> Bool {
+  unicode.is_letter(character) and not unicode.is_default_ignorable(character)
+}
+
+// This includes the vowel signs of scripts such as Devanagari and Thai.
+fn is_accent(character: Char) -> Bool {
+  unicode.category(character) is :nonspacing_mark | :spacing_mark
+    and not unicode.is_default_ignorable(character)
+}
