@@ -1,0 +1,78 @@
+// The characters and guilds that take part in a merge, and the checks on what the studio says of
+// them.
+import time { Date }
+import ./rulebook { Kind }
+
+pub type Label = Text where not it.is_empty(), "can't be empty"
+
+pub data Claimant {
+  kind: Kind = :character,
+  world: Label,
+  id: Label,      // Each world may have numbered its characters, and its guilds, from the start.
+  player: Label,  // The account that owns the character, or leads the guild, in any world.
+  name: Text,
+  created: Date,
+  played: List<Date> = [],        // In any order. For a guild, the days on which any member played.
+  alternatives: List<Text> = [],  // The favorite comes first.
+}
+
+// What tells a claimant from all others.
+pub data Identity { kind: Kind, world: Text, id: Text }
+
+Identity is Shown {
+  fn text(self) -> Text { "{@kind.name} {@id} of {@world}" }
+}
+
+pub fn Claimant.identity(self) -> Identity { Identity { kind: @kind, world: @world, id: @id } }
+
+pub type ClaimantProblem = listed_twice(Identity) | date_after_merge(Identity)
+
+ClaimantProblem is Shown {
+  fn text(self) -> Text {
+    match self {
+      :listed_twice(identity) => "{identity} is listed twice"
+      :date_after_merge(identity) => "{identity} has a date that's after the merge"
+    }
+  }
+}
+
+// Returns the claimants by world, id and kind. All later steps start from this order, so they can't
+// depend on the one that the studio used.
+pub fn in_standard_order(claimants: [Claimant]) -> List<Claimant> {
+  var ordered = copy claimants
+  ordered.sort_with(is_listed_before)
+  for at in 1..ordered.size {
+    if not is_listed_before(ordered[at - 1], ordered[at]) {
+      fail ClaimantProblem.listed_twice(ordered[at].identity())
+    }
+  }
+
+  ordered
+}
+
+fn is_listed_before(a: Claimant, b: Claimant) -> Bool {
+  if a.world != b.world { return a.world < b.world }
+  if a.id != b.id { return a.id < b.id }
+  a.kind is :character and b.kind is :guild
+}
+
+// A date after the merge is a mistake in the studio's data, and would keep a claimant active for
+// good.
+pub fn check_dates(claimants: [Claimant], merge_date: Date) {
+  for claimant in claimants {
+    if claimant.last_seen() > merge_date {
+      fail ClaimantProblem.date_after_merge(claimant.identity())
+    }
+  }
+}
+
+pub fn Claimant.last_seen(self) -> Date {
+  var latest = @created
+  for day in @played {
+    if day > latest { latest = day }
+  }
+
+  latest
+}
+
+pub fn Claimant.days_played(self) -> Size { Set.of(@played).size }

@@ -1,0 +1,26 @@
+// Short ways to describe claimants in tests.
+import time { Date }
+import ./claimants { Claimant }
+
+pub fn merge_date() -> Date { Date.of(2027, 1, 8) else panic("that's a date") }
+
+pub fn days_ago(days: Int) -> Date { merge_date().plus_days(-days) else panic("that's a date") }
+
+// A character whose player has the same id. `played` and `age` count days before the merge.
+pub fn character(
+  id: Str,
+  name: Str = "Arthas",
+  played: [Int] = [0],
+  alternatives: [Text] = [],
+  age: Int = 1000,
+) -> Claimant {
+  Claimant {
+    world: "north",
+    id,
+    player: id,
+    name,
+    created: days_ago(age),
+    played: played.map(days => days_ago(days)),
+    alternatives,
+  }
+}

@@ -1,0 +1,71 @@
+// Puts all claimants in one order, from the strongest claim to the weakest. That order settles both
+// the names that they have and the alternatives that they ask for.
+import time { Date }
+import ./claimants { Claimant }
+
+// From the strongest to the weakest.
+pub type Standing =
+  | active  // It has been played lately.
+  | idle    // It hasn't, but its player has been playing another character.
+  | absent  // Its player is away.
+
+// Nothing here measures a gap in a history, so a player who comes back has their full claim again.
+pub data Strength { standing: Standing, days_played: Size, created: Date }
+
+pub data Ranked { claimant: Claimant, strength: Strength }
+
+// What tells two claims apart. The first that differs decides.
+pub type Criterion = standing | days_played | age | tie_break
+
+// Claimants of equal strength stay in the order that they're given in.
+pub fn rank(
+  take claimants: List<Claimant>,
+  merge_date: Date,
+  absent_after_days: Int,
+) -> List<Ranked> {
+  var present_players = Set<Text>()
+  for claimant in claimants {
+    if claimant.kind is :character and is_active(claimant, merge_date, absent_after_days) {
+      present_players.add(claimant.player)
+    }
+  }
+
+  var ranked = List<Ranked>()
+  for claimant in take claimants {
+    standing = standing_of(
+      is_active(claimant, merge_date, absent_after_days),
+      present_players.has(claimant.player),
+    )
+    strength = Strength { standing, days_played: claimant.days_played(), created: claimant.created }
+    ranked.push(Ranked { claimant, strength })
+  }
+
+  ranked.sort_with((a, b) => a.strength.beats(b.strength))
+  ranked
+}
+
+fn is_active(claimant: Claimant, merge_date: Date, absent_after_days: Int) -> Bool {
+  time.days_between(claimant.last_seen(), merge_date) <= absent_after_days
+}
+
+table standing_of(was_played_lately: Bool, is_player_present: Bool) -> Standing {
+  true  | _     => :active
+  false | true  => :idle
+  false | false => :absent
+}
+
+pub fn Strength.beats(self, other: Strength) -> Bool {
+  match @deciding_criterion(other) {
+    :standing => Int(@standing) < Int(other.standing)
+    :days_played => @days_played > other.days_played
+    :age => @created < other.created
+    :tie_break => false
+  }
+}
+
+pub fn Strength.deciding_criterion(self, other: Strength) -> Criterion {
+  if @standing != other.standing { return :standing }
+  if @days_played != other.days_played { return :days_played }
+  if @created != other.created { return :age }
+  :tie_break
+}
