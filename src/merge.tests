@@ -1,0 +1,73 @@
+import ./helpers { character, days_ago, merge_date }
+
+fn merge_of(claimants: [Claimant]) -> Merge {
+  Merge { date: merge_date(), claimants, reserved: ["Admin"], look_alikes: [["o", "0"]] }
+}
+
+test "an empty merge has nothing to settle" {
+  expect settle(merge_of([])) == Settlement { outcomes: [], conflicts: [] }
+}
+
+test "a keeper gets nothing, and a loser is paid by the days that they played" {
+  keeper = character("1", "Bob", played: [1, 2, 3])
+  loser = character("2", "B0b", played: [1, 2, 2], alternatives: ["Rob"])
+  [first, second] = settle(merge_of([loser, keeper])).outcomes else panic("two claimants")
+  expect first == Outcome {
+    claimant: keeper.identity(),
+    player: "1",
+    old_name: "Bob",
+    name: "Bob",
+    status: :kept,
+  }
+
+  expect second.old_name == "B0b" and second.name == "Rob" and second.status == :alternative
+  expect second.compensation == Compensation { credits: 102, free_renames: 1 }
+}
+
+test "the policy sets the absence, the hold and the credits" {
+  policy = Policy {
+    absent_after_days: 7,
+    hold_days: 30,
+    credits_per_loss: 5,
+    credits_per_day_played: 1000,
+  }
+
+  away = character("2", played: [8, 9], alternatives: ["Rob"])
+  loser = settle(Merge { ..merge_of([character("1"), away]), policy }).outcomes[1]
+  expect loser.name == "Arthas2" and loser.status == :temporary
+  expect loser.held == Hold { name: "Rob", until: days_ago(-30) }
+  expect loser.compensation?.credits == 2005
+}
+
+test "a full tie goes to the first by world and id, in any order of input" {
+  a = character("1")
+  b = character("2")
+  c = Claimant { ..character("0"), world: "south" }
+  outcomes = settle(merge_of(each([a, b, c], [c, b, a], [b, c, a]))).outcomes
+  expect outcomes.map(one => "{one.claimant.id} {one.name}")
+    == ["1 Arthas", "2 Arthas2", "0 Arthas3"]
+}
+
+test "characters and guilds contest the same names" {
+  guild = Claimant { ..character("1", played: [1, 2]), kind: :guild }
+  outcomes = settle(merge_of([character("1"), guild])).outcomes
+  expect outcomes.map(one => "{one.claimant.kind.name} {one.name}")
+    == ["guild Arthas", "character Arthas2"]
+}
+
+test "a conflict lists its claimants from the strongest to the weakest" {
+  weak = character("1", "bob", played: [])
+  middling = character("2", "Bob")
+  strong = character("3", "B0b", played: [1, 2])
+  others = [character("4", "Ann"), character("5", "Admin"), character("6", "Admin")]
+  losers: List<Identity> = [middling.identity(), weak.identity()]
+  expect settle(merge_of([weak, middling, strong] + others)).conflicts
+    == [Conflict { name: "B0b", keeper: strong.identity(), losers }]
+}
+
+test "a hold that ends past the calendar is refused" {
+  expect settle(Merge {
+    ..merge_of([]),
+    policy: Policy { hold_days: 4_000_000 },
+  }) fails HoldTooLong {}
+}
