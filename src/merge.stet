@@ -2,6 +2,7 @@
 import time { Date }
 import ./allocation { Award }
 import ./claimants { Claimant, Identity }
+import ./outcomes { Compensation, Hold, Outcome }
 import ./ranking { Ranked }
 import ./rulebook { Formats, Rulebook }
 
@@ -23,24 +24,6 @@ pub data Policy {
 
 // Both lists start with the strongest claim.
 pub data Settlement { outcomes: List<Outcome>, conflicts: List<Conflict> }
-
-// An outcome holds nothing about any other claimant, so it can be shown to its player.
-pub data Outcome {
-  claimant: Identity,
-  player: Text,
-  old_name: Text,
-  name: Text,
-  status: Status,
-  held: Hold? = none,
-  compensation: Compensation? = none,
-}
-
-pub type Status = kept | alternative | temporary
-
-// Nobody else may take this name, or one like it, up to and including that day.
-pub data Hold { name: Text, until: Date }
-
-pub data Compensation { credits: Int, free_renames: Int }
 
 // The claimants whose names were allowed, but matched each other. This is for the studio alone.
 pub data Conflict { name: Text, keeper: Identity, losers: List<Identity> }
@@ -80,12 +63,14 @@ fn outcome(entry: Ranked, award: Award, policy: Policy, hold_until: Date) -> Out
 
   loss = award.loss else return kept
 
-  Outcome {
+  lost = Outcome {
     ..kept,
     status: if loss.is_temporary { :temporary } else { :alternative },
     held: award.held.map(name => Hold { name, until: hold_until }),
     compensation: policy.compensation(entry.strength.days_played),
   }
+
+  Outcome { ..lost, explanation: lost.explain(loss) }
 }
 
 fn Policy.compensation(self, days_played: Size) -> Compensation {

@@ -1,0 +1,87 @@
+// What became of one claimant's name, and how that's explained to its player.
+import time { Date }
+import ./allocation { Cause, Loss, Refusal }
+import ./claimants { Identity }
+import ./ranking { Criterion }
+
+// An outcome holds nothing about any other claimant, so it can be shown to its player.
+pub data Outcome {
+  claimant: Identity,
+  player: Text,
+  old_name: Text,
+  name: Text,
+  status: Status,
+  held: Hold? = none,
+  compensation: Compensation? = none,
+  explanation: Text? = none,
+}
+
+pub type Status = kept | alternative | temporary
+
+// Nobody else may take this name, or one like it, up to and including that day.
+pub data Hold { name: Text, until: Date }
+
+pub data Compensation { credits: Int, free_renames: Int }
+
+// Returns a message for the player, with a sentence on each line. It says which rule decided, but
+// not who won or by how much.
+pub fn Outcome.explain(self, loss: Loss) -> Text {
+  subject = "Your {@claimant.kind.name} {quoted(@old_name)} from {printable(@claimant.world)}"
+  var lines: List<Text> = [
+    "{subject} couldn't keep its name, because {describe_cause(loss.cause)}.",
+  ]
+  for refused in loss.refused {
+    lines.push("Your alternative {quoted(refused.alternative)} {describe_refusal(refused.reason)}.")
+  }
+
+  lines.push(
+    if loss.is_temporary {
+      "It has the temporary name {quoted(@name)} until you choose another."
+    } else {
+      "It's now called {quoted(@name)}, one of your alternatives."
+    }
+  )
+  if @held is some(hold) {
+    lines.push("Since you were away, {quoted(hold.name)} is held for you through {hold.until}.")
+  }
+
+  if @compensation is some(paid) {
+    renames = paid.free_renames.with_noun("free rename", "free renames")
+    lines.push("You receive {paid.credits.with_noun("credit", "credits")} and {renames}.")
+  }
+
+  lines.join("\n")
+}
+
+fn describe_cause(cause: Cause) -> Text {
+  match cause {
+    :not_allowed(fault) => "that name {fault.message}"
+    :outranked(criterion) => "another with the same name, or one like it, {advantage(criterion)}"
+  }
+}
+
+table advantage(criterion: Criterion) -> Str {
+  :standing    => "had the more recent activity"
+  :days_played => "had been played on more days"
+  :age         => "was created earlier"
+  :tie_break   => "had an equal claim and won the tie-break"
+}
+
+fn describe_refusal(refusal: Refusal) -> Str {
+  match refusal {
+    :taken => "is taken, or looks like a name that is"
+    :not_allowed(fault) => fault.message
+  }
+}
+
+fn quoted(name: Str) -> Text { "\"{printable(name)}\"" }
+
+// A name that wasn't allowed may hold anything, such as a line break or a terminal's commands.
+fn printable(text: Str) -> Text {
+  var shown = ""
+  for character in text.chars {
+    shown.push_char(if character.is_unsafe_to_print() { '\u{fffd}' } else { character })
+  }
+
+  shown
+}
