@@ -1,5 +1,6 @@
 // The characters and guilds that take part in a merge, and the checks on what the studio says of
 // them.
+import json { Json }
 import time { Date }
 import ./rulebook { Kind }
 
@@ -18,6 +19,8 @@ pub data Claimant {
 
 // What tells a claimant from all others.
 pub data Identity { kind: Kind, world: Text, id: Text }
+
+pub Identity is Json
 
 Identity is Shown {
   fn text(self) -> Text { "{@kind.name} {@id} of {@world}" }

@@ -1,4 +1,5 @@
 // The library's entry point: `settle` decides who keeps each name when game worlds merge.
+import json { Json }
 import time { Date }
 import ./allocation { Award }
 import ./claimants { Claimant, Identity }
@@ -27,6 +28,9 @@ pub data Settlement { outcomes: List<Outcome>, conflicts: List<Conflict> }
 
 // The claimants whose names were allowed, but matched each other. This is for the studio alone.
 pub data Conflict { name: Text, keeper: Identity, losers: List<Identity> }
+
+pub Merge is Json
+pub Settlement is Json
 
 pub data HoldTooLong {}
 

@@ -16,8 +16,8 @@ pub type Generator {
   used: Map<Series, Size> = Map(),
 }
 
-// The names that have one prefix, and a suffix of one width from one list of symbols.
-data Series { prefix: Key, symbols: List<Char>, width: Int }
+// The names that have one prefix, and a suffix of one width from one alphabet.
+data Series { prefix: Key, alphabet: Int, allows_digits: Bool, width: Int }
 
 pub fn Generator.new(rules: Rulebook) -> Generator {
   Generator { symbols: alphabets.map(alphabet => distinct_symbols(rules, alphabet)) }
@@ -46,13 +46,20 @@ pub fn Generator.make(
 ) -> Text? {
   format = rules.format(kind)
   stem = stem_for(rules, kind, lost_name)
-  for all_symbols in @symbols {
+  for alphabet, all_symbols in @symbols {
     symbols = all_symbols.filter(symbol => format.allows_digits or not symbol.is_digit())
     if symbols.is_empty() { continue }
 
     for width in 1..=format.max_length {
       prefix = first_characters(stem, format.max_length - width)
-      edit used = @used.get_or_insert(Series { prefix: rules.key(prefix), symbols, width }, 0)
+      series = Series {
+        prefix: rules.key(prefix),
+        alphabet,
+        allows_digits: format.allows_digits,
+        width,
+      }
+
+      edit used = @used.get_or_insert(series, 0)
       while suffix(used, symbols, width) is some(ending) {
         used += 1
         name = prefix + ending
