@@ -1,0 +1,35 @@
+#!/bin/sh
+# Settles a large merge with the built program, $PROGRAM, and checks that no two names match. A
+# third of the claimants have one name, and a third have long names that differ only at the end, so
+# their temporary names collide. An argument sets the number of claimants.
+set -eu
+count=${1:-150000}
+
+awk -v count="$count" 'BEGIN {
+  print "{\"date\":\"2027-01-08\",\"look_alikes\":[[\"o\",\"0\"],[\"l\",\"1\"],[\"m\",\"rn\"]],"
+  print "\"claimants\":["
+  for (i = 0; i < count; i++) {
+    if (i % 3 == 0) name = i % 2 ? "Storm" : "St0rrn"
+    else if (i % 3 == 1) name = sprintf("Shadowwalk%06d", i / 6)
+    else name = "Hero" i
+    played = ""
+    for (day = 1; day <= i % 23; day++)
+      played = played sprintf("%s\"%d-12-%02d\"", day > 1 ? "," : "", 2025 + (i % 5 > 0), day)
+    printf "%s{\"world\":\"w%d\",\"id\":\"%d\",\"player\":\"p%d\",", i ? "," : "", i % 7, i, i
+    printf "\"name\":\"%s\",\"created\":\"2020-01-01\",\"played\":[%s],", name, played
+    printf "\"alternatives\":[\"Hero%d\",\"Gale%d\"]}\n", 3 * (i % 100) + 2, i % 5000
+  }
+  print "]}"
+}' > merge.json
+
+"$PROGRAM" merge.json > out
+
+# Final and held names, which come before the list of conflicts.
+sed '/"conflicts"/,$d' out > outcomes
+sed -n 's/^ *"name": "\(.*\)",$/\1/p' outcomes | tr 'A-Z01' 'a-zol' | sed 's/m/rn/g' > keys
+held=$(grep -c '"held"' outcomes || true)
+
+[ "$(wc -l < keys)" -eq $((count + held)) ] || { echo "not every claimant has a name"; exit 1; }
+[ -z "$(sort keys | uniq -d)" ] || { echo "two names match"; exit 1; }
+[ -z "$(grep '"name": "[^"]\{17,\}"' outcomes)" ] || { echo "a name is too long"; exit 1; }
+[ "$(grep -c '"name": "Hero' outcomes)" -eq $((count / 3)) ] || { echo "a Hero is lost"; exit 1; }
