@@ -13,6 +13,7 @@ pub data Award {
   name: Text,
   held: Text? = none,  // An alternative that's set aside for an absent player.
   loss: Loss? = none,
+  lost_to: Rank? = none,  // Who kept the name, if it was contested.
 }
 
 // A player is told all of this, so it must hold nothing about any other claimant.
@@ -32,7 +33,7 @@ NoNameLeft is Shown {
 }
 
 // A position in the ranking, where 0 is the strongest claim.
-type Rank = Size
+pub type Rank = Size
 
 type Pool {
   holders: Map<Key, Rank>,  // The names that are kept, given or held.
@@ -43,13 +44,8 @@ type Pool {
 // Returns an award for each claimant, in the same order.
 pub fn allocate(rules: Rulebook, ranked: [Ranked]) -> List<Award> {
   var pool = Pool.new(rules, ranked), generator = Generator.new(rules), awards = List<Award>()
-  for rank, entry in ranked {
-    award = if pool.cause_of_loss(rules, ranked, rank) is some(cause) {
-      pool.replacement(rules, entry, cause, edit generator)
-    } else {
-      Award { name: entry.claimant.name }
-    }
-
+  for rank in 0..ranked.size {
+    award = pool.award(rules, ranked, rank, edit generator)
     pool.holders[rules.key(award.name)] = rank
     if award.held is some(held) { pool.holders[rules.key(held)] = rank }
     awards.push(award)
@@ -75,14 +71,23 @@ fn Pool.new(rules: Rulebook, ranked: [Ranked]) -> Pool {
   Pool { holders, former, requested }
 }
 
-// Returns none if the claimant keeps their name.
-fn Pool.cause_of_loss(self, rules: Rulebook, ranked: [Ranked], rank: Rank) -> Cause? {
-  Ranked { claimant, strength } = ranked[rank]
-  if rules.fault(claimant.kind, claimant.name) is some(fault) { return :not_allowed(fault) }
+fn Pool.award(
+  self,
+  rules: Rulebook,
+  ranked: [Ranked],
+  rank: Rank,
+  edit generator: Generator,
+) -> Award {
+  entry = ranked[rank]
+  if rules.fault(entry.claimant.kind, entry.claimant.name) is some(fault) {
+    return @replacement(rules, entry, :not_allowed(fault), edit generator)
+  }
 
-  keeper = @holders.get(rules.key(claimant.name)) else panic("every allowed name has a holder")
-  if keeper == rank { return none }
-  :outranked(ranked[keeper].strength.deciding_criterion(strength))
+  keeper = @holders.get(rules.key(entry.claimant.name)) else panic("an allowed name has a holder")
+  if keeper == rank { return Award { name: entry.claimant.name } }
+
+  cause = Cause.outranked(ranked[keeper].strength.deciding_criterion(entry.strength))
+  Award { ..@replacement(rules, entry, cause, edit generator), lost_to: keeper }
 }
 
 fn Pool.replacement(

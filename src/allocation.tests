@@ -13,7 +13,7 @@ fn names(claimants: [Claimant]) -> Text { awards(claimants).map(award => award.n
 test "the strongest claimant keeps a contested name, in their own spelling" {
   result = awards([character("1", "Bob"), character("2", "B0B", played: [0, 1])])
   loss = Loss { cause: :outranked(:days_played), refused: [], is_temporary: true }
-  expect result == [Award { name: "B0B" }, Award { name: "Bob2", loss }]
+  expect result == [Award { name: "B0B" }, Award { name: "Bob2", loss, lost_to: 0 }]
 }
 
 test "an uncontested name stays with its owner, however weak their claim" {

@@ -1,7 +1,7 @@
 // The library's entry point: `settle` decides who keeps each name when game worlds merge.
 import json { Json }
 import time { Date }
-import ./allocation { Award }
+import ./allocation { Award, Rank }
 import ./claimants { Claimant, Identity }
 import ./outcomes { Compensation, Hold, Outcome }
 import ./ranking { Ranked }
@@ -46,13 +46,14 @@ pub fn settle(merge: Merge) -> Settlement {
   ordered = claimants.in_standard_order(merge.claimants)
   claimants.check_dates(ordered, merge.date)
   ranked = ranking.rank(ordered, merge.date, policy.absent_after_days)
+  awards = allocation.allocate(rules, ranked)
 
   var outcomes = List<Outcome>()
-  for rank, award in allocation.allocate(rules, ranked) {
+  for rank, award in awards {
     outcomes.push(outcome(ranked[rank], award, policy, hold_until))
   }
 
-  Settlement { outcomes, conflicts: conflicts(rules, ranked) }
+  Settlement { outcomes, conflicts: conflicts(ranked, awards) }
 }
 
 fn outcome(entry: Ranked, award: Award, policy: Policy, hold_until: Date) -> Outcome {
@@ -82,19 +83,16 @@ fn Policy.compensation(self, days_played: Size) -> Compensation {
   Compensation { credits, free_renames: 1 }
 }
 
-fn conflicts(rules: Rulebook, ranked: [Ranked]) -> List<Conflict> {
-  var by_key = Map<Text, Conflict>()
-  for entry in ranked {
-    claimant = entry.claimant
-    if rules.fault(claimant.kind, claimant.name) is not none { continue }
-
-    key = rules.key(claimant.name)
-    if edit by_key.get(key) is some(conflict) {
-      conflict.losers.push(claimant.identity())
-    } else {
-      by_key[key] = Conflict { name: claimant.name, keeper: claimant.identity(), losers: [] }
+fn conflicts(ranked: [Ranked], awards: [Award]) -> List<Conflict> {
+  var losers = Map<Rank, List<Identity>>()
+  for rank, award in awards {
+    if award.lost_to is some(keeper) {
+      losers.get_or_insert(keeper, []).push(ranked[rank].claimant.identity())
     }
   }
 
-  by_key.values().filter(conflict => not conflict.losers.is_empty())
+  losers.keys().sorted().map(rank => {
+    keeper = ranked[rank].claimant
+    Conflict { name: keeper.name, keeper: keeper.identity(), losers: losers[rank] }
+  })
 }
