@@ -6,7 +6,7 @@
 import ./claimants { Claimant, Identity }
 import ./look_alikes { Key }
 import ./ranking { Criterion, Ranked }
-import ./rulebook { Fault, Rulebook }
+import ./rulebook { Fault, Kind, Rulebook }
 import ./temporary { Generator }
 
 pub data Award {
@@ -43,9 +43,80 @@ type Pool {
 
 // Returns an award for each claimant, in the same order.
 pub fn allocate(rules: Rulebook, ranked: [Ranked]) -> List<Award> {
+  claim if succeeds { result.size == ranked.size }
+  claim if succeeds {
+    every i, award in result { award.is_sound(rules, ranked, i) }
+  }
+
+  // No two claimants have names that match.
+  claim if succeeds {
+    every i, award in result {
+      every j, other in result {
+        every key: Key {
+          if award.has(rules, key) and other.has(rules, key) { i == j }
+        }
+      }
+    }
+  }
+
+  // Nobody gets a name like one that was only someone else's.
+  claim if succeeds {
+    every i, award in result {
+      every j in 0..ranked.size {
+        if award.has(rules, old_key(rules, ranked[j])) {
+          old_key(rules, ranked[j]) == old_key(rules, ranked[i])
+        }
+      }
+    }
+  }
+
+  // Nobody keeps a name that a stronger claimant contests.
+  claim if succeeds {
+    every i, award in result {
+      if award.loss is none {
+        every j in 0..i { not contests(rules, ranked[j], ranked[i]) }
+      }
+    }
+  }
+
   var pool = Pool.new(rules, ranked), generator = Generator.new(rules), awards = List<Award>()
+  spec start = pool
   for rank in 0..ranked.size {
+    invariant awards.size == rank
+    invariant identical(pool.former, start.former) and identical(pool.requested, start.requested)
+    invariant every key, keeper in start.holders { pool.holders.get(key) == keeper }
+    invariant every i, award in awards { award.is_sound(rules, ranked, i) }
+    invariant every i, award in awards {
+      every key: Key {
+        if award.has(rules, key) { pool.holders.get(key) == i }
+      }
+    }
+
+    invariant every i, award in awards {
+      every j in 0..ranked.size {
+        if award.has(rules, old_key(rules, ranked[j])) {
+          old_key(rules, ranked[j]) == old_key(rules, ranked[i])
+        }
+      }
+    }
+
+    invariant every i, award in awards {
+      if award.loss is none {
+        every j in 0..i { not contests(rules, ranked[j], ranked[i]) }
+      }
+    }
+
     award = pool.award(rules, ranked, rank, edit generator)
+    prove if has_allowed_name(rules, ranked[rank]) {
+      start.holders.get(old_key(rules, ranked[rank])) is some(keeper)
+        and keeper <= rank
+        and contests(rules, ranked[keeper], ranked[rank])
+        and (keeper == rank) == (award.loss is none)
+    }
+
+    prove award.is_sound(rules, ranked, rank)
+    prove every j in 0..ranked.size { pool.former.has(old_key(rules, ranked[j])) }
+
     pool.holders[rules.key(award.name)] = rank
     if award.held is some(held) { pool.holders[rules.key(held)] = rank }
     awards.push(award)
@@ -56,8 +127,44 @@ pub fn allocate(rules: Rulebook, ranked: [Ranked]) -> List<Award> {
 
 // Starts with each allowed name in the hands of its strongest claimant.
 fn Pool.new(rules: Rulebook, ranked: [Ranked]) -> Pool {
+  claim every entry in ranked { result.former.has(old_key(rules, entry)) }
+  claim every entry in ranked {
+    every alternative in entry.claimant.alternatives {
+      result.requested.has(rules.key(alternative))
+    }
+  }
+
+  claim every rank, entry in ranked {
+    if has_allowed_name(rules, entry) {
+      result.holders.get(old_key(rules, entry)) is some(keeper) and keeper <= rank
+    }
+  }
+
+  claim every key, keeper in result.holders {
+    keeper < ranked.size
+      and has_allowed_name(rules, ranked[keeper])
+      and old_key(rules, ranked[keeper]) == key
+  }
+
   var holders = Map<Key, Rank>(), former = Set<Key>(), requested = Set<Key>()
   for rank, entry in ranked {
+    invariant every i in 0..rank { former.has(old_key(rules, ranked[i])) }
+    invariant every i in 0..rank {
+      every alternative in ranked[i].claimant.alternatives { requested.has(rules.key(alternative)) }
+    }
+
+    invariant every i in 0..rank {
+      if has_allowed_name(rules, ranked[i]) {
+        holders.get(old_key(rules, ranked[i])) is some(keeper) and keeper <= i
+      }
+    }
+
+    invariant every key, keeper in holders {
+      keeper < rank
+        and has_allowed_name(rules, ranked[keeper])
+        and old_key(rules, ranked[keeper]) == key
+    }
+
     claimant = entry.claimant
     key = rules.key(claimant.name)
     if rules.fault(claimant.kind, claimant.name) is none and not holders.has(key) {
@@ -65,7 +172,13 @@ fn Pool.new(rules: Rulebook, ranked: [Ranked]) -> Pool {
     }
 
     former.add(key)
-    for alternative in claimant.alternatives { requested.add(rules.key(alternative)) }
+    spec before = requested
+    for at, alternative in claimant.alternatives {
+      invariant every known in before { requested.has(known) }
+      invariant every i in 0..at { requested.has(rules.key(claimant.alternatives[i])) }
+
+      requested.add(rules.key(alternative))
+    }
   }
 
   Pool { holders, former, requested }
@@ -78,6 +191,11 @@ fn Pool.award(
   rank: Rank,
   edit generator: Generator,
 ) -> Award {
+  proved require rank < ranked.size
+  proved require every alternative in ranked[rank].claimant.alternatives {
+    @requested.has(rules.key(alternative))
+  }
+
   entry = ranked[rank]
   if rules.fault(entry.claimant.kind, entry.claimant.name) is some(fault) {
     return @replacement(rules, entry, :not_allowed(fault), edit generator)
@@ -97,6 +215,24 @@ fn Pool.replacement(
   cause: Cause,
   edit generator: Generator,
 ) -> Award {
+  proved require every alternative in entry.claimant.alternatives {
+    @requested.has(rules.key(alternative))
+  }
+
+  claim if succeeds {
+    result.loss is not none
+      and result.lost_to is none
+      and result.is_allowed(rules, entry.claimant.kind)
+  }
+
+  claim if succeeds {
+    every key: Key {
+      if result.has(rules, key) {
+        not @holders.has(key) and (not @former.has(key) or key == old_key(rules, entry))
+      }
+    }
+  }
+
   claimant = entry.claimant
   (choice, refused) = @first_free_alternative(rules, claimant)
 
@@ -116,6 +252,10 @@ fn Pool.first_free_alternative(
   rules: Rulebook,
   claimant: Claimant,
 ) -> (Text?, List<Refused>) {
+  claim if result.0 is some(name) {
+    claimant.alternatives.has(name) and @refusal(rules, claimant, name) is none
+  }
+
   var refused = List<Refused>()
   for alternative in claimant.alternatives {
     reason = @refusal(rules, claimant, alternative) else return (alternative, refused)
@@ -137,4 +277,37 @@ fn Pool.refusal(self, rules: Rulebook, claimant: Claimant, alternative: Str) -> 
 // A temporary name mustn't take an alternative from someone whose turn hasn't come yet.
 fn Pool.is_unwanted(self, key: Key) -> Bool {
   not (@holders.has(key) or @former.has(key) or @requested.has(key))
+}
+
+// The functions below are the words that the claims use. They aren't spec functions, because a
+// claim only supposes that `key` returns when it's reached through ordinary code.
+
+// The names are allowed, and the old one is only lost if it's not allowed, or to a stronger
+// claimant.
+pub fn Award.is_sound(self, rules: Rulebook, ranked: [Ranked], rank: Rank) -> Bool {
+  entry = ranked[rank]
+  if not @is_allowed(rules, entry.claimant.kind) { return false }
+  if @loss is none { return @name == entry.claimant.name and @held is none }
+  keeper = @lost_to else return not has_allowed_name(rules, entry)
+  keeper < rank and contests(rules, ranked[keeper], entry)
+}
+
+pub fn contests(rules: Rulebook, rival: Ranked, entry: Ranked) -> Bool {
+  has_allowed_name(rules, rival) and old_key(rules, rival) == old_key(rules, entry)
+}
+
+pub fn old_key(rules: Rulebook, entry: Ranked) -> Key { rules.key(entry.claimant.name) }
+
+pub fn has_allowed_name(rules: Rulebook, entry: Ranked) -> Bool {
+  rules.fault(entry.claimant.kind, entry.claimant.name) is none
+}
+
+pub fn Award.has(self, rules: Rulebook, key: Key) -> Bool {
+  rules.key(@name) == key or (@held is some(held) and rules.key(held) == key)
+}
+
+pub fn Award.is_allowed(self, rules: Rulebook, kind: Kind) -> Bool {
+  rules.fault(kind, @name) is none
+    and (@held is not some(held)
+      or (rules.fault(kind, held) is none and rules.key(held) != rules.key(@name)))
 }

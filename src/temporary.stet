@@ -42,8 +42,10 @@ pub fn Generator.make(
   rules: Rulebook,
   kind: Kind,
   lost_name: Str,
-  is_free: fn(Key) -> Bool,
+  is_free: pure fn(Key) -> Bool,
 ) -> Text? {
+  claim if result is some(name) { rules.fault(kind, name) is none and is_free(rules.key(name)) }
+
   format = rules.format(kind)
   stem = stem_for(rules, kind, lost_name)
   for alphabet, all_symbols in @symbols {
