@@ -42,15 +42,36 @@ ClaimantProblem is Shown {
 // Returns the claimants by world, id and kind. All later steps start from this order, so they can't
 // depend on the one that the studio used.
 pub fn in_standard_order(claimants: [Claimant]) -> List<Claimant> {
+  claim if succeeds { is_permutation(result, claimants) }
+  claim if succeeds {
+    every at in 1..result.size { is_listed_before(result[at - 1], result[at]) }
+  }
+
+  claim if succeeds { result.sorted(is_listed_before) }
+
   var ordered = copy claimants
   ordered.sort_with(is_listed_before)
   for at in 1..ordered.size {
+    invariant every done in 1..at { is_listed_before(ordered[done - 1], ordered[done]) }
+
     if not is_listed_before(ordered[at - 1], ordered[at]) {
       fail ClaimantProblem.listed_twice(ordered[at].identity())
     }
   }
 
   ordered
+}
+
+pub proof fn order_is_ignored(a: [Claimant], b: [Claimant]) {
+  require is_permutation(a, b)
+
+  claim if in_standard_order(a) returns first {
+    if in_standard_order(b) returns second { identical(first, second) }
+  }
+
+  if in_standard_order(a) returns first {
+    if in_standard_order(b) returns second { permutation_sorted(first, second, is_listed_before) }
+  }
 }
 
 fn is_listed_before(a: Claimant, b: Claimant) -> Bool {

@@ -23,6 +23,11 @@ pub fn rank(
   merge_date: Date,
   absent_after_days: Int,
 ) -> List<Ranked> {
+  claim is_permutation(result.map(entry => entry.claimant), old claimants)
+  claim every i in 0..result.size {
+    every j in 0..i { not result[i].strength.beats(result[j].strength) }
+  }
+
   var present_players = Set<Text>()
   for claimant in claimants {
     if claimant.kind is :character and is_active(claimant, merge_date, absent_after_days) {
@@ -31,7 +36,9 @@ pub fn rank(
   }
 
   var ranked = List<Ranked>()
-  for claimant in take claimants {
+  for at, claimant in take claimants {
+    invariant identical(ranked.map(entry => entry.claimant), (old claimants)[..at])
+
     standing = standing_of(
       is_active(claimant, merge_date, absent_after_days),
       present_players.has(claimant.player),
@@ -55,6 +62,10 @@ table standing_of(was_played_lately: Bool, is_player_present: Bool) -> Standing 
 }
 
 pub fn Strength.beats(self, other: Strength) -> Bool {
+  claim result
+    == ((Int(@standing), -@days_played, @created)
+      < (Int(other.standing), -other.days_played, other.created))
+
   match @deciding_criterion(other) {
     :standing => Int(@standing) < Int(other.standing)
     :days_played => @days_played > other.days_played
