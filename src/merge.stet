@@ -3,6 +3,7 @@ import json { Json }
 import time { Date }
 import ./allocation { Award, Rank }
 import ./claimants { Claimant, Identity }
+import ./look_alikes { Key }
 import ./outcomes { Compensation, Hold, Outcome }
 import ./ranking { Ranked }
 import ./rulebook { Formats, Rulebook }
@@ -38,25 +39,111 @@ HoldTooLong is Shown {
   fn text(self) -> Text { "hold_days would end a hold after the year 9999" }
 }
 
-pub fn settle(merge: Merge) -> Settlement {
-  policy = merge.policy
-  rules = Rulebook.new(policy.formats, merge.look_alikes, merge.reserved)
-  hold_until = merge.date.plus_days(policy.hold_days) else fail HoldTooLong {}
+// The rules that `settle` applies, which a game can also use for the renames that follow.
+pub fn Merge.rulebook(self) -> Rulebook { Rulebook.new(@policy.formats, @look_alikes, @reserved) }
 
-  ordered = claimants.in_standard_order(merge.claimants)
-  claimants.check_dates(ordered, merge.date)
-  ranked = ranking.rank(ordered, merge.date, policy.absent_after_days)
+pub fn settle(merge: Merge) -> Settlement {
+  claim if succeeds {
+    result == settle_in_order(
+      claimants.in_standard_order(merge.claimants),
+      merge.rulebook(),
+      merge.date,
+      merge.policy,
+    )
+  }
+
+  rules = merge.rulebook()
+  settle_in_order(claimants.in_standard_order(merge.claimants), rules, merge.date, merge.policy)
+}
+
+fn settle_in_order(ordered: [Claimant], rules: Rulebook, date: Date, policy: Policy) -> Settlement {
+  // Every claimant has one outcome.
+  claim if succeeds {
+    is_permutation(
+      result.outcomes.map(one => (one.claimant, one.player, one.old_name)),
+      ordered.map(claimant => (claimant.identity(), claimant.player, claimant.name)),
+    )
+  }
+
+  // Every final name is allowed.
+  claim if succeeds {
+    every one in result.outcomes { rules.fault(one.claimant.kind, one.name) is none }
+  }
+
+  // No two claimants have names that match, whether they're final or held.
+  claim if succeeds {
+    every i, one in result.outcomes {
+      every j, other in result.outcomes {
+        every key: Key {
+          if has_name(one, rules, key) and has_name(other, rules, key) { i == j }
+        }
+      }
+    }
+  }
+
+  // An allowed name that nobody else had is kept.
+  claim if succeeds {
+    every i, one in result.outcomes {
+      if rules.fault(one.claimant.kind, one.old_name) is none
+          and (every j, other in result.outcomes {
+            i == j or rules.key(other.old_name) != rules.key(one.old_name)
+          }) {
+        one.status is :kept
+      }
+    }
+  }
+
+  // Everyone either keeps their name, or is compensated and told why.
+  claim if succeeds {
+    every one in result.outcomes {
+      if one.status is :kept {
+        one.name == one.old_name
+      } else {
+        one.compensation is some(paid)
+          and paid.free_renames == 1
+          and paid.credits >= policy.credits_per_loss
+          and one.explanation is not none
+      }
+    }
+  }
+
+  hold_until = date.plus_days(policy.hold_days) else fail HoldTooLong {}
+  claimants.check_dates(ordered, date)
+  ranked = ranking.rank(ordered, date, policy.absent_after_days)
   awards = allocation.allocate(rules, ranked)
 
   var outcomes = List<Outcome>()
   for rank, award in awards {
+    invariant outcomes.size == rank
+    invariant every i, one in outcomes { reports(one, ranked[i].claimant, awards[i], policy) }
+
     outcomes.push(outcome(ranked[rank], award, policy, hold_until))
+  }
+
+  spec in_rank_order = ranked.map(entry => entry.claimant)
+  prove identical(
+    outcomes.map(one => (one.claimant, one.player, one.old_name)),
+    in_rank_order.map(claimant => (claimant.identity(), claimant.player, claimant.name)),
+  )
+  proof permutation_map(
+    in_rank_order,
+    ordered,
+    claimant => (claimant.identity(), claimant.player, claimant.name),
+  )
+  prove every i, one in outcomes {
+    if one.status is not :kept and rules.fault(one.claimant.kind, one.old_name) is none {
+      awards[i].lost_to is some(keeper)
+        and keeper < i
+        and rules.key(outcomes[keeper].old_name) == rules.key(one.old_name)
+    }
   }
 
   Settlement { outcomes, conflicts: conflicts(ranked, awards) }
 }
 
 fn outcome(entry: Ranked, award: Award, policy: Policy, hold_until: Date) -> Outcome {
+  claim reports(result, entry.claimant, award, policy)
+
   claimant = entry.claimant
   kept = Outcome {
     claimant: claimant.identity(),
@@ -95,4 +182,36 @@ fn conflicts(ranked: [Ranked], awards: [Award]) -> List<Conflict> {
     keeper = ranked[rank].claimant
     Conflict { name: keeper.name, keeper: keeper.identity(), losers: losers[rank] }
   })
+}
+
+fn has_name(one: Outcome, rules: Rulebook, key: Key) -> Bool {
+  rules.key(one.name) == key or (one.held is some(hold) and rules.key(hold.name) == key)
+}
+
+pub proof fn order_of_claimants_is_ignored(a: Merge, b: Merge) {
+  require is_permutation(a.claimants, b.claimants)
+  require a.date == b.date and a.policy == b.policy
+  require a.reserved == b.reserved and a.look_alikes == b.look_alikes
+
+  claim if settle(a) returns first {
+    if settle(b) returns second { first == second }
+  }
+
+  claimants.order_is_ignored(a.claimants, b.claimants)
+}
+
+spec fn reports(one: Outcome, claimant: Claimant, award: Award, policy: Policy) -> Bool {
+  one.claimant.kind == claimant.kind
+    and one.claimant.world == claimant.world
+    and one.claimant.id == claimant.id
+    and one.player == claimant.player
+    and one.old_name == claimant.name
+    and one.name == award.name
+    and (one.status is :kept) == (award.loss is none)
+    and (one.held is not some(hold) or award.held == hold.name)
+    and (one.status is :kept
+      or (one.compensation is some(paid)
+        and paid.free_renames == 1
+        and paid.credits >= policy.credits_per_loss
+        and one.explanation is not none))
 }
