@@ -284,7 +284,7 @@ fn Pool.is_unwanted(self, key: Key) -> Bool {
 
 // The names are allowed, and the old one is only lost if it's not allowed, or to a stronger
 // claimant.
-pub fn Award.is_sound(self, rules: Rulebook, ranked: [Ranked], rank: Rank) -> Bool {
+fn Award.is_sound(self, rules: Rulebook, ranked: [Ranked], rank: Rank) -> Bool {
   entry = ranked[rank]
   if not @is_allowed(rules, entry.claimant.kind) { return false }
   if @loss is none { return @name == entry.claimant.name and @held is none }
@@ -292,21 +292,21 @@ pub fn Award.is_sound(self, rules: Rulebook, ranked: [Ranked], rank: Rank) -> Bo
   keeper < rank and contests(rules, ranked[keeper], entry)
 }
 
-pub fn contests(rules: Rulebook, rival: Ranked, entry: Ranked) -> Bool {
+fn contests(rules: Rulebook, rival: Ranked, entry: Ranked) -> Bool {
   has_allowed_name(rules, rival) and old_key(rules, rival) == old_key(rules, entry)
 }
 
-pub fn old_key(rules: Rulebook, entry: Ranked) -> Key { rules.key(entry.claimant.name) }
+fn old_key(rules: Rulebook, entry: Ranked) -> Key { rules.key(entry.claimant.name) }
 
-pub fn has_allowed_name(rules: Rulebook, entry: Ranked) -> Bool {
+fn has_allowed_name(rules: Rulebook, entry: Ranked) -> Bool {
   rules.fault(entry.claimant.kind, entry.claimant.name) is none
 }
 
-pub fn Award.has(self, rules: Rulebook, key: Key) -> Bool {
+fn Award.has(self, rules: Rulebook, key: Key) -> Bool {
   rules.key(@name) == key or (@held is some(held) and rules.key(held) == key)
 }
 
-pub fn Award.is_allowed(self, rules: Rulebook, kind: Kind) -> Bool {
+fn Award.is_allowed(self, rules: Rulebook, kind: Kind) -> Bool {
   rules.fault(kind, @name) is none
     and (@held is not some(held)
       or (rules.fault(kind, held) is none and rules.key(held) != rules.key(@name)))

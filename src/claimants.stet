@@ -52,8 +52,6 @@ pub fn in_standard_order(claimants: [Claimant]) -> List<Claimant> {
   var ordered = copy claimants
   ordered.sort_with(is_listed_before)
   for at in 1..ordered.size {
-    invariant every done in 1..at { is_listed_before(ordered[done - 1], ordered[done]) }
-
     if not is_listed_before(ordered[at - 1], ordered[at]) {
       fail ClaimantProblem.listed_twice(ordered[at].identity())
     }
@@ -67,10 +65,6 @@ pub proof fn order_is_ignored(a: [Claimant], b: [Claimant]) {
 
   claim if in_standard_order(a) returns first {
     if in_standard_order(b) returns second { identical(first, second) }
-  }
-
-  if in_standard_order(a) returns first {
-    if in_standard_order(b) returns second { permutation_sorted(first, second, is_listed_before) }
   }
 }
 

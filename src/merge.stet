@@ -42,6 +42,7 @@ HoldTooLong is Shown {
 // The rules that `settle` applies, which a game can also use for the renames that follow.
 pub fn Merge.rulebook(self) -> Rulebook { Rulebook.new(@policy.formats, @look_alikes, @reserved) }
 
+// Fails, with a message for the studio, if the merge's data can't be used as it is.
 pub fn settle(merge: Merge) -> Settlement {
   claim if succeeds {
     result == settle_in_order(
@@ -184,10 +185,6 @@ fn conflicts(ranked: [Ranked], awards: [Award]) -> List<Conflict> {
   })
 }
 
-fn has_name(one: Outcome, rules: Rulebook, key: Key) -> Bool {
-  rules.key(one.name) == key or (one.held is some(hold) and rules.key(hold.name) == key)
-}
-
 pub proof fn order_of_claimants_is_ignored(a: Merge, b: Merge) {
   require is_permutation(a.claimants, b.claimants)
   require a.date == b.date and a.policy == b.policy
@@ -200,6 +197,12 @@ pub proof fn order_of_claimants_is_ignored(a: Merge, b: Merge) {
   claimants.order_is_ignored(a.claimants, b.claimants)
 }
 
+// For claims: the outcome's final name, or the one that's held for it, has this key.
+fn has_name(one: Outcome, rules: Rulebook, key: Key) -> Bool {
+  rules.key(one.name) == key or (one.held is some(hold) and rules.key(hold.name) == key)
+}
+
+// The outcome says what the award does.
 spec fn reports(one: Outcome, claimant: Claimant, award: Award, policy: Policy) -> Bool {
   one.claimant.kind == claimant.kind
     and one.claimant.world == claimant.world
