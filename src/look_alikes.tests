@@ -87,3 +87,10 @@ test "the order of the table changes nothing" (pairs: Pairs, name: List<Spelling
   backward = rows.reversed().map(row => row.reversed())
   expect key_or_problem(rows, word(name)) == key_or_problem(backward, word(name))
 }
+
+test "a table of any text is refused, or each of its rows matches" (rows: List<List<Text>>) {
+  look_alikes = LookAlikes.new(rows) catch _ { return }
+  for row in rows {
+    expect row.all(entry => look_alikes.key(entry) == look_alikes.key(row[0]))
+  }
+}

@@ -71,3 +71,16 @@ test "a hold that ends past the calendar is refused" {
     policy: Policy { hold_days: 4_000_000 },
   }) fails HoldTooLong {}
 }
+
+test "any text at all can be a name, and ends as one that the game accepts" (names: List<Text>) {
+  var crowd = List<Claimant>()
+  for id, name in names + names { crowd.push(character("{id}", name, alternatives: names)) }
+
+  request = merge_of(crowd)
+  outcomes = settle(request).outcomes
+  expect outcomes.size == crowd.size
+  for one in outcomes {
+    expect 2 <= one.name.char_count() <= 16
+    expect not one.name.chars.any(c => c.is_space() or c.is_unsafe_to_print())
+  }
+}
