@@ -1,10 +1,7 @@
 # Notes
 
 ## Open questions about the spec
-- **Do characters and guilds share one pool of names?** The spec says that no two final names match, so they do, and a guild can lose its name to a character. A game with two pools can settle each in a run of its own.
-- **What protects a returning player?** The spec doesn't say. Here, time away never lowers a claim once the player is back, an absent player keeps any uncontested name, and an absent player who loses has an alternative held for their return.
-- **Does a reserved or invalid name count as uncontested?** Here it doesn't: its owner loses it and is compensated. Nobody else gets it, or a look-alike of it.
-- **How are claims ranked, and what is the compensation?** The spec gives no rule and no amounts. README.md has the ones that were chosen.
+None.
 
 ## Rules that must always hold
 1. Nobody ends up with a name that matches mine, or looks like it.
@@ -15,6 +12,10 @@
 6. If I lose my name, I'm compensated and told why, and nobody is told who I am or when I played.
 
 ## Other rules
+- Characters and guilds share one pool of names, so a guild can lose its name to a character. A game with two pools can settle each in a run of its own.
+- A returning player is protected in three ways: time away never lowers a claim once the player is back, an absent player keeps any uncontested name, and an absent player who loses has an alternative held for their return.
+- A reserved or invalid name is lost even if it's uncontested, and its owner is compensated. Nobody else gets it, or a look-alike of it.
+- Claims are ranked, and losses are compensated, by the order and the amounts in README.md.
 - Rows of the look-alike table that share a letter are joined, whatever its case. So a row that pairs `I` with `l` also makes "Mail" match "Mall".
 - A row that pairs two plain letters also pairs their accented forms. Otherwise accents count, as do spaces and punctuation.
 - A table is refused if it has an empty entry, or if it needs two different runs of letters to match, as `m` with both `rn` and `nn` does, or a letter to match a run that has that letter.
