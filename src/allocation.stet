@@ -220,7 +220,7 @@ fn Pool.replacement(
   }
 
   claim if succeeds {
-    result.loss is not none
+    result.loss?.cause == cause
       and result.lost_to is none
       and result.is_allowed(rules, entry.claimant.kind)
   }
@@ -283,13 +283,19 @@ fn Pool.is_unwanted(self, key: Key) -> Bool {
 // claim only supposes that `key` returns when it's reached through ordinary code.
 
 // The names are allowed, and the old one is only lost if it's not allowed, or to a stronger
-// claimant.
+// claimant. The cause is the name's own fault, or what put that claimant ahead.
 fn Award.is_sound(self, rules: Rulebook, ranked: [Ranked], rank: Rank) -> Bool {
   entry = ranked[rank]
   if not @is_allowed(rules, entry.claimant.kind) { return false }
-  if @loss is none { return @name == entry.claimant.name and @held is none }
-  keeper = @lost_to else return not has_allowed_name(rules, entry)
-  keeper < rank and contests(rules, ranked[keeper], entry)
+  loss = @loss else return @name == entry.claimant.name and @held is none
+  keeper = @lost_to
+    else return loss.cause is :not_allowed(fault)
+      and rules.fault(entry.claimant.kind, entry.claimant.name) == fault
+
+  keeper < rank
+    and contests(rules, ranked[keeper], entry)
+    and loss.cause is :outranked(criterion)
+    and criterion == ranked[keeper].strength.deciding_criterion(entry.strength)
 }
 
 fn contests(rules: Rulebook, rival: Ranked, entry: Ranked) -> Bool {

@@ -28,6 +28,17 @@ pub fn rank(
     every j in 0..i { not result[i].strength.beats(result[j].strength) }
   }
 
+  // The criterion that puts one claimant ahead of another is true of their records.
+  claim every i in 0..result.size {
+    every j in 0..i {
+      is_true_of(
+        result[j].strength.deciding_criterion(result[i].strength),
+        result[j].claimant,
+        result[i].claimant,
+      )
+    }
+  }
+
   var present_players = Set<Text>()
   for claimant in claimants {
     if claimant.kind is :character and is_active(claimant, merge_date, absent_after_days) {
@@ -38,6 +49,14 @@ pub fn rank(
   var ranked = List<Ranked>()
   for at, claimant in take claimants {
     invariant identical(ranked.map(entry => entry.claimant), (old claimants)[..at])
+    invariant every entry in ranked {
+      entry.strength.days_played == entry.claimant.days_played()
+        and entry.strength.created == entry.claimant.created
+        and entry.strength.standing == standing_of(
+          is_active(entry.claimant, merge_date, absent_after_days),
+          present_players.has(entry.claimant.player),
+        )
+    }
 
     standing = standing_of(
       is_active(claimant, merge_date, absent_after_days),
@@ -79,4 +98,14 @@ pub fn Strength.deciding_criterion(self, other: Strength) -> Criterion {
   if @days_played != other.days_played { return :days_played }
   if @created != other.created { return :age }
   :tie_break
+}
+
+// For claims: what a player who is told of this criterion would expect to find in the records.
+fn is_true_of(criterion: Criterion, winner: Claimant, loser: Claimant) -> Bool {
+  match criterion {
+    :standing => winner.last_seen() > loser.last_seen()
+    :days_played => winner.days_played() > loser.days_played()
+    :age => winner.created < loser.created
+    :tie_break => winner.days_played() == loser.days_played() and winner.created == loser.created
+  }
 }

@@ -1,0 +1,140 @@
+// Reads the reason that a player is given, as the studio would on an appeal: it takes the words of
+// the explanation, and looks them up in the merge's own records. None of this uses the ranking.
+import time { Date }
+import ./claimants { Claimant }
+import ./helpers { character, days_ago, merge_date }
+import ./merge { Merge }
+import ./outcomes { Outcome }
+import ./rulebook { Kind }
+
+type DaysAgo = Int where 0 <= it <= 7
+type History = List<DaysAgo> where it.size <= 3
+type Player = ann | ben | cho
+type Name = bob | tom | ivy
+
+data Record { kind: Kind, player: Player, name: Name, created: DaysAgo, played: History }
+
+type Records = List<Record> where it.size <= 8
+
+fn merge_of(records: [Record], absent_after_days: DaysAgo) -> Merge {
+  var claimants = List<Claimant>()
+  for id, record in records {
+    claimants.push(Claimant {
+      ..character("{id}", record.name.name, record.played, age: record.created),
+      kind: record.kind,
+      player: record.player.name,
+    })
+  }
+
+  policy = merge.Policy { absent_after_days: u32(absent_after_days) }
+  Merge { date: merge_date(), claimants, policy }
+}
+
+fn activity(claimant: Claimant) -> List<Date> { claimant.played + [claimant.created] }
+
+fn was_active_later(one: Claimant, other: Claimant) -> Bool {
+  activity(one).any(day => activity(other).all(other_day => day > other_day))
+}
+
+fn days(claimant: Claimant) -> Int { Set.of(claimant.played).size }
+
+// Words that aren't listed here count as false, so a new reason has to say what it means.
+fn is_true(words: Str, keeper: Claimant, loser: Claimant, all: [Claimant]) -> Bool {
+  match words {
+    "had the more recent activity" => was_active_later(keeper, loser)
+    "had the more recent activity, or its player did" =>
+      was_active_later(keeper, loser) or player_was_active_later(keeper, loser, all)
+    "had been played on more days" => days(keeper) > days(loser)
+    "was created earlier" => keeper.created < loser.created
+    "had an equal claim and won the tie-break" =>
+      days(keeper) == days(loser) and keeper.created == loser.created
+    else => false
+  }
+}
+
+// The keeper's player has played since the loser was last active, and since its player was.
+fn player_was_active_later(keeper: Claimant, loser: Claimant, all: [Claimant]) -> Bool {
+  losers_own = characters_of(loser.player, all) + [loser]
+  characters_of(keeper.player, all).any(one => losers_own.all(own => was_active_later(one, own)))
+}
+
+fn characters_of(player: Str, all: [Claimant]) -> List<Claimant> {
+  all.filter(one => one.kind is :character and one.player == player)
+}
+
+// Returns the end of the explanation's first sentence.
+fn words_after(opening: Str, lost: Outcome) -> Text {
+  explanation = lost.explanation else panic("a loser is told why")
+  (_, words) = explanation.lines()[0].cut_text(opening)
+  (words else panic("that's another kind of reason")).trim_suffix(".")
+}
+
+test "the reason for losing a contest is true of the records" (records: Records, absence: DaysAgo) {
+  request = merge_of(records, absence)
+  all = request.claimants
+  outcomes = merge.settle(request).outcomes
+  for lost in outcomes.filter(one => one.status is not :kept) {
+    kept = outcomes.first_where(one => one.name == lost.old_name) else panic("someone keeps it")
+    keeper = all.first_where(one => one.identity() == kept.claimant) else panic("a claimant")
+    loser = all.first_where(one => one.identity() == lost.claimant) else panic("a claimant")
+    expect is_true(words_after("or one like it, ", lost), keeper, loser, all)
+  }
+}
+
+test "the reason for losing a name that isn't allowed is true of that name" {
+  name = each("Admin", "B", "B".repeat(25), "Bob!", " Bob", "Bob ", "B  b", "--")
+  guild = Claimant { ..character("1", name), kind: :guild }
+  request = Merge { date: merge_date(), claimants: [guild], reserved: ["Admin"] }
+  expect match words_after("because that name ", merge.settle(request).outcomes[0]) {
+    "is reserved, or looks like a reserved name" => request.reserved.has(name)
+    "is too short" => name.size < 2
+    "is too long" => name.size > 24
+    "has a character that names can't have" => name.contains("!")
+    "has a space at one end, or two in a row" => name != name.trim() or name.contains("  ")
+    "has no letter or digit" => not name.bytes.any(byte => byte.is_letter() or byte.is_digit())
+    else => false
+  }
+}
+
+// Returns rivals for the name Bob: active or not, and stronger, weaker or equal in each other way.
+fn rivals() -> List<Claimant> {
+  histories: List<List<Int>> = [[], [0], [90], [91], [400], [0, 400], [91, 92], [300, 301, 302]]
+  var all = List<Claimant>()
+  for played in histories {
+    for age in [10, 999, 1000, 1001, 2000] {
+      for kind in Kind.all {
+        all.push(Claimant { ..character("1", "BOB", played, age: age), kind })
+      }
+    }
+  }
+
+  all
+}
+
+// Returns everything that one player's claimants may be told, whichever rival they meet, and
+// whenever that rival's player last played another character.
+fn all_explanations(own: [Claimant]) -> Set<Text> {
+  var told = Set<Text>()
+  for rival in rivals() {
+    for last_played in [0, 91, 900] {
+      other = Claimant { ..character("3", "Ivy", [last_played]), player: rival.player }
+      request = Merge { date: merge_date(), claimants: own + [rival, other] }
+      outcomes = merge.settle(request).outcomes.filter(one => one.player != rival.player)
+      told.extend(outcomes.filter_map(one => one.explanation))
+    }
+  }
+
+  told
+}
+
+// A further wording would tell the loser something about the keeper besides the rule.
+test "a loser can be told just one thing for each rule that they can lose by" {
+  kind = each(Kind.all)
+  played_lately = Claimant { ..character("2", "Bob", [5], alternatives: ["Rob"]), kind }
+  parked = Claimant { ..played_lately, played: [days_ago(200)] }
+  still_played = Claimant { ..character("4", "Tom"), player: parked.player }
+
+  expect all_explanations([played_lately]).size == 3         // Days played, age and the tie-break.
+  expect all_explanations([parked, still_played]).size == 4  // Those, and recent activity.
+  expect all_explanations([parked]).size == 4
+}
