@@ -10,6 +10,8 @@ None.
 4. The order of the input never changes the outcome. Only the order of my own alternatives counts.
 5. I never lose a name, or an alternative, to a weaker claim, unless it was theirs already.
 6. If I lose my name, I'm compensated and told why, and nobody is told who I am or when I played.
+7. The reason that I'm given for losing my name is true of the studio's records.
+8. My explanation names the rule that decided, and tells me nothing else about the keeper.
 
 ## Other rules
 - Characters and guilds share one pool of names, so a guild can lose its name to a character. A game with two pools can settle each in a run of its own.
@@ -27,5 +29,5 @@ None.
 - Worlds and ids are compared as text in a tie, so "10" comes before "9". If both are equal, a character comes before a guild.
 - A temporary name never matches a name that anyone had or asked for. It's the lost name with a suffix, which is letters if digits aren't allowed, and it starts with "Player" or "Guild" if the lost name wasn't allowed.
 - The whole merge is refused if a claimant is listed twice (the same kind, world and id), if a date is after the merge, or if names are so short that no temporary one is left.
-- An explanation names the rule that decided, but not who won, or any of their figures.
+- If the loser ranks as absent and the keeper doesn't, the reason is that the keeper "had the more recent activity, or its player did", whether or not the keeper itself was played lately. A loser whose player is playing another character, and who loses to one that was played lately, is told only that it "had the more recent activity".
 - `--player` prints nothing for a player who lost nothing, and refuses one who isn't in the merge.

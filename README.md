@@ -7,7 +7,7 @@ A library, with a small command, that decides who keeps each character or guild 
     tmp/main examples/two-worlds.json --player cho   # what one player is told
 
 ```text
-Your character "STORM" from south couldn't keep its name, because another with the same name, or one like it, had the more recent activity.
+Your character "STORM" from south couldn't keep its name, because another with the same name, or one like it, had the more recent activity, or its player did.
 Your alternative "Tempest" is taken, or looks like a name that is.
 It has the temporary name "STORM2" until you choose another.
 Since you were away, "Gale" is held for you through 2027-07-07.
@@ -72,12 +72,14 @@ These are proved for every merge that the library settles:
 - An allowed name that matches nobody else's is kept, and nobody gets a name that matches one which only someone else had.
 - A contested name stays with the allowed claimant that's ranked first. The ranking is in order of standing, days played and age.
 - Whoever doesn't keep their name gets at least the base credits, a free rename and an explanation.
+- The rule that's picked as the reason for a loss is true of the records. The name does have that fault, or its keeper was active later, was played on more days, is older, or ties on days and age. Against an absent loser, it may be a character of the keeper's player that was active later.
 - Two settlements of the same claimants, listed in different orders, are the same.
 
 The proofs use the code's own meaning of "match", "valid" and "reserved", and those are only tested. So are:
-- working out each claimant's standing and days played, and breaking a full tie
+- working out each claimant's standing, latest activity and days played, and breaking a full tie
 - who gets which alternative, and whether it's held, which are compared with a separate model
 - that the order of the look-alike table, the reserved names and the dates changes nothing
 - that a sound merge is settled and not refused, which includes finding temporary names
-- the exact credits, the list of conflicts, and what an explanation says and leaves out
+- the words of an explanation: that they're true of the records, name the rule that decided, and say nothing else about the keeper
+- the exact credits, and the list of conflicts
 - the command and its JSON

@@ -63,6 +63,10 @@ fn Entrant.may_have(self, name: Name) -> Bool {
 
 fn Entrant.is_recent(self) -> Bool { @created <= 1 or @played.any(day => day <= 1) }
 
+fn Entrant.days(self) -> Int {
+  [0, 1, 2, 3, 4].count(day => @played.any(played => played == day))
+}
+
 fn is_absent(all: [Entrant], one: Entrant) -> Bool {
   not one.is_recent()
     and not all.any(
@@ -73,8 +77,7 @@ fn is_absent(all: [Entrant], one: Entrant) -> Bool {
 // The lower score is the stronger claim.
 fn score(all: [Entrant], id: Int) -> (Bool, Bool, Int, Int, Int) {
   one = all[id]
-  days = [0, 1, 2, 3, 4].count(day => one.played.any(played => played == day))
-  (not one.is_recent(), is_absent(all, one), -days, -one.created, id)
+  (not one.is_recent(), is_absent(all, one), -one.days(), -one.created, id)
 }
 
 fn keeps_name(all: [Entrant], id: Int) -> Bool {
@@ -84,6 +87,25 @@ fn keeps_name(all: [Entrant], id: Int) -> Bool {
   }
 
   all[id].may_have(all[id].name)
+}
+
+// Returns how the reason ends, for an entrant whose name was allowed but went to another.
+fn model_reason(all: [Entrant], id: Int) -> Str {
+  loser = all[id]
+  for rival, keeper in all {
+    if keeper.name.group != loser.name.group or not keeps_name(all, rival) { continue }
+
+    if is_absent(all, loser) and not is_absent(all, keeper) {
+      return "had the more recent activity, or its player did."
+    }
+
+    if keeper.is_recent() and not loser.is_recent() { return "had the more recent activity." }
+    if keeper.days() > loser.days() { return "had been played on more days." }
+    if keeper.created > loser.created { return "was created earlier." }
+    return "had an equal claim and won the tie-break."
+  }
+
+  panic("an allowed name has a keeper")
 }
 
 fn may_ask_for(all: [Entrant], id: Int, name: Name) -> Bool {
@@ -148,6 +170,9 @@ fn check_against_model(all: [Entrant]) {
     expect outcome.held.map(hold => hold.name)
       == if absent { choice.map(name => name.text) } else { none }
     expect (outcome.compensation is none) == keeps and (outcome.explanation is none) == keeps
+    if outcome.explanation is some(text) and all[id].may_have(all[id].name) {
+      expect text.lines()[0].ends_with("or one like it, {model_reason(all, id)}")
+    }
   }
 
   var keys = Set.of([model_key("Mod"), model_key("Tom3")])

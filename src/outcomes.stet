@@ -61,7 +61,8 @@ fn describe_cause(cause: Cause) -> Text {
 }
 
 table advantage(criterion: Criterion) -> Str {
-  :standing    => "had the more recent activity"
+  :presence    => "had the more recent activity, or its player did"
+  :activity    => "had the more recent activity"
   :days_played => "had been played on more days"
   :age         => "was created earlier"
   :tie_break   => "had an equal claim and won the tie-break"

@@ -27,7 +27,7 @@ test "a loser is told what happened to each alternative, up to the one that they
 test "an absent player is told of the temporary name and the hold" {
   loser = Claimant { ..character("2", "Bob", played: [], alternatives: ["Rob"]), kind: :guild }
   expect explanation(loser, [character("1", "Bob")]) == """
-    Your guild "Bob" from north couldn't keep its name, because another with the same name, or one like it, had the more recent activity.
+    Your guild "Bob" from north couldn't keep its name, because another with the same name, or one like it, had the more recent activity, or its player did.
     It has the temporary name "Bob2" until you choose another.
     Since you were away, "Rob" is held for you through 2027-07-07.
     You receive 100 credits and 1 free rename.

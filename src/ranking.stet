@@ -15,7 +15,12 @@ pub data Strength { standing: Standing, days_played: Size, created: Date }
 pub data Ranked { claimant: Claimant, strength: Strength }
 
 // What tells two claims apart. The first that differs decides.
-pub type Criterion = standing | days_played | age | tie_break
+pub type Criterion =
+  | presence  // Just one is absent. This doesn't say whether the other is active or idle.
+  | activity  // One is active, and the other is idle.
+  | days_played
+  | age
+  | tie_break
 
 // Claimants of equal strength stay in the order that they're given in.
 pub fn rank(
@@ -35,12 +40,21 @@ pub fn rank(
         result[j].strength.deciding_criterion(result[i].strength),
         result[j].claimant,
         result[i].claimant,
+        old claimants,
       )
     }
   }
 
   var present_players = Set<Text>()
   for claimant in claimants {
+    invariant every player in present_players {
+      claimants.any(
+        one => one.kind is :character
+          and one.player == player
+          and is_active(one, merge_date, absent_after_days)
+      )
+    }
+
     if claimant.kind is :character and is_active(claimant, merge_date, absent_after_days) {
       present_players.add(claimant.player)
     }
@@ -86,7 +100,7 @@ pub fn Strength.beats(self, other: Strength) -> Bool {
       < (Int(other.standing), -other.days_played, other.created))
 
   match @deciding_criterion(other) {
-    :standing => Int(@standing) < Int(other.standing)
+    :presence | :activity => Int(@standing) < Int(other.standing)
     :days_played => @days_played > other.days_played
     :age => @created < other.created
     :tie_break => false
@@ -94,16 +108,23 @@ pub fn Strength.beats(self, other: Strength) -> Bool {
 }
 
 pub fn Strength.deciding_criterion(self, other: Strength) -> Criterion {
-  if @standing != other.standing { return :standing }
+  if (@standing is :absent) != (other.standing is :absent) { return :presence }
+  if @standing != other.standing { return :activity }
   if @days_played != other.days_played { return :days_played }
   if @created != other.created { return :age }
   :tie_break
 }
 
 // For claims: what a player who is told of this criterion would expect to find in the records.
-fn is_true_of(criterion: Criterion, winner: Claimant, loser: Claimant) -> Bool {
+fn is_true_of(criterion: Criterion, winner: Claimant, loser: Claimant, all: [Claimant]) -> Bool {
   match criterion {
-    :standing => winner.last_seen() > loser.last_seen()
+    :presence => winner.last_seen() > loser.last_seen()
+      or all.any(
+        other => other.kind is :character
+          and other.player == winner.player
+          and other.last_seen() > loser.last_seen()
+      )
+    :activity => winner.last_seen() > loser.last_seen()
     :days_played => winner.days_played() > loser.days_played()
     :age => winner.created < loser.created
     :tie_break => winner.days_played() == loser.days_played() and winner.created == loser.created
