@@ -121,13 +121,9 @@ fn settle_in_order(ordered: [Claimant], rules: Rulebook, date: Date, policy: Pol
     outcomes.push(outcome(ranked[rank], award, policy, hold_until))
   }
 
-  spec in_rank_order = ranked.map(entry => entry.claimant)
-  prove identical(
+  proof lists_each_once(
     outcomes.map(one => (one.claimant, one.player, one.old_name)),
-    in_rank_order.map(claimant => (claimant.identity(), claimant.player, claimant.name)),
-  )
-  proof permutation_map(
-    in_rank_order,
+    ranked.map(entry => entry.claimant),
     ordered,
     claimant => (claimant.identity(), claimant.player, claimant.name),
   )
@@ -195,6 +191,15 @@ pub proof fn order_of_claimants_is_ignored(a: Merge, b: Merge) {
   }
 
   claimants.order_is_ignored(a.claimants, b.claimants)
+}
+
+// This is generic so that its proof needn't look inside the items, which makes the search slow.
+proof fn lists_each_once<T: Exact, U: Exact>(list: [U], reordered: [T], items: [T], f: fn(T) -> U) {
+  require identical(list, reordered.map(f)) and is_permutation(reordered, items)
+
+  claim is_permutation(list, items.map(f))
+
+  permutation_map(reordered, items, f)
 }
 
 // For claims: the outcome's final name, or the one that's held for it, has this key.
