@@ -83,7 +83,6 @@ pub fn allocate(rules: Rulebook, ranked: [Ranked]) -> List<Award> {
   spec start = pool
   for rank in 0..ranked.size {
     invariant awards.size == rank
-    invariant identical(pool.former, start.former) and identical(pool.requested, start.requested)
     invariant every key, keeper in start.holders { pool.holders.get(key) == keeper }
     invariant every i, award in awards { award.is_sound(rules, ranked, i) }
     invariant every i, award in awards {

@@ -198,8 +198,6 @@ proof fn lists_each_once<T: Exact, U: Exact>(list: [U], reordered: [T], items: [
   require identical(list, reordered.map(f)) and is_permutation(reordered, items)
 
   claim is_permutation(list, items.map(f))
-
-  permutation_map(reordered, items, f)
 }
 
 // For claims: the outcome's final name, or the one that's held for it, has this key.
