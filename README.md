@@ -72,12 +72,12 @@ These are proved for every merge that the library settles:
 - An allowed name that matches nobody else's is kept, and nobody gets a name that matches one which only someone else had.
 - A contested name stays with the allowed claimant that's ranked first. The ranking is in order of standing, days played and age.
 - Whoever doesn't keep their name gets at least the base credits, a free rename and an explanation.
-- The rule that's picked as the reason for a loss is true of the records. The name does have that fault, or its keeper was active later, was played on more days, is older, or ties on days and age. Against an absent loser, it may be a character of the keeper's player that was active later.
+- The rule that's picked as the reason for a loss is true of the records. The name does have that fault, or its keeper was active later, was played on more days, is older, or ties on days and age. If the rule is that the loser is absent, it may be another character of the keeper's player that was active later.
 - Two settlements of the same claimants, listed in different orders, are the same.
 
 The proofs use the code's own meaning of "match", "valid" and "reserved", and those are only tested. So are:
 - working out each claimant's standing, latest activity and days played, and breaking a full tie
-- who gets which alternative, and whether it's held, which are compared with a separate model
+- who gets which alternative, whether it's held, and which rule is picked if several are true, all of which are compared with a separate model
 - that the order of the look-alike table, the reserved names and the dates changes nothing
 - that a sound merge is settled and not refused, which includes finding temporary names
 - the words of an explanation: that they're true of the records, name the rule that decided, and say nothing else about the keeper
