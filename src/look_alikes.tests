@@ -94,3 +94,134 @@ test "a table of any text is refused, or each of its rows matches" (rows: List<L
     expect row.all(entry => look_alikes.key(entry) == look_alikes.key(row[0]))
   }
 }
+
+// The tests below check that `key` doesn't match too much, which would cost players their names.
+
+test "with no table, ASCII names match only if they differ just in case" (
+  a: List<u8>,
+  b: List<u8>,
+) {
+  (first, second) = (ascii(a), ascii(b))
+  for other in [second, first + second, second + first, ascii(a.reversed()), first.upper_ascii()] {
+    expect matches([], first, other) == (first.lower_ascii() == other.lower_ascii())
+  }
+}
+
+fn ascii(bytes: [u8]) -> Text { bytes.map(byte => "{Char(byte % 128)}").join("") }
+
+// Unicode calls these its own letters, digits, accents and signs, and not a form of any other.
+fn is_distinct_character(character: Char) -> Bool {
+  text = "{character}"
+  unicode.is_printable(character)
+    and not unicode.is_default_ignorable(character)
+    and unicode.nfkc(text) == text
+    and unicode.fold_char(character) == character
+    and unicode.nfc(unicode.fold_full(text)) == text
+}
+
+// This leaves out only the planes of rare ideographs, tags and private use.
+fn all_characters() -> List<Char> {
+  var all = List<Char>()
+  for code in 0..0x2_0000 {
+    if Char.of(u32(code)) is some(character) { all.push(character) }
+  }
+
+  all
+}
+
+test "no character in any script is dropped, or taken for one that the table doesn't pair it with" {
+  look_alikes = LookAlikes.new([["o", "0"], ["m", "rn"]])
+  var keys = Set.of([look_alikes.key("xx")]), clashes = ""
+  for character in all_characters().filter(one => is_distinct_character(one)) {
+    if not keys.add(look_alikes.key("x{character}x")) { clashes.push_char(character) }
+  }
+
+  expect clashes == "o"
+  expect keys.size > 70_000  // So the filter let the alphabets through.
+}
+
+test "every character matches its other cases and forms" {
+  look_alikes = LookAlikes.new([["o", "0"], ["m", "rn"]])
+  var strays = ""
+  for character in all_characters() {
+    text = "{character}"
+    forms = [unicode.lower(text), unicode.upper(text), unicode.nfd(text), unicode.nfkc(text)]
+    if forms.any(form => form != text and look_alikes.key(form) != look_alikes.key(text)) {
+      strays.push_char(character)
+    }
+  }
+
+  // Its capital is I, but Unicode's rules for all languages pair that with i.
+  expect strays == "ı"
+}
+
+// The model spells a name in lower-case ASCII, with ~ for an accent on the letter before it.
+fn model_spelling(text: Str) -> Text { text.lower_ascii().replace("ñ", "n~") }
+
+// Returns the names that come of swapping one spelling in `name` for another in its row.
+fn one_swap_away(rows: [List<Text>], name: Str) -> List<Text> {
+  var names = List<Text>()
+  for row in rows {
+    for at in 0..name.size {
+      for from in row {
+        rest = name[at..].strip_prefix(from) else continue
+        for to in row {
+          reaches_under_accent = from.size == 1 and to.size == 1
+          if reaches_under_accent or not rest.starts_with("~") {
+            names.push(name[..at] + to + rest)
+          }
+        }
+      }
+    }
+  }
+
+  names
+}
+
+// Returns the names that any number of swaps lead to, without passing through a longer one.
+fn reachable(rows: [List<Text>], name: Str, max_size: Int) -> Set<Text> {
+  var seen = Set<Text>(), waiting: List<Text> = [name]
+  while waiting.pop() is some(next) {
+    if next.size <= max_size and seen.add(next) { waiting.append(one_swap_away(rows, next)) }
+  }
+
+  seen
+}
+
+// Compares every two names of one or two spellings.
+fn check_against_swaps(table_rows: [List<Spelling>]) {
+  rows = table_rows.map(row => row.map(spelling => spelling.text))
+  look_alikes = LookAlikes.new(rows) catch :tangled(_, _) { return }
+  model_rows = rows.map(row => row.map(entry => model_spelling(entry)))
+  names = Spelling.all.flat_map(a => Spelling.all.map(b => word([a, b])) + [a.text])
+
+  for key, group in names.group_by(name => look_alikes.key(name)) {
+    // A key has every letter spelled out, so the swaps don't need much more room than that.
+    found = reachable(model_rows, model_spelling(group[0]), key.size + 2)
+    expect names.filter(name => found.has(model_spelling(name))) == group
+  }
+}
+
+type Row = List<Spelling> where it.size <= 3
+type Rows = List<Row> where it.size <= 4
+
+test "two names match just if the table's swaps lead from one to the other" (rows: Rows) {
+  check_against_swaps(rows)
+}
+
+test "that holds for every table of one pair, and with rows that join it" {
+  pair: List<Spelling> = [each(Spelling.all), each(Spelling.all)]
+  check_against_swaps([pair])
+  check_against_swaps([pair, [:m, :rn], [:l, :one]])
+}
+
+test "a letter that the table doesn't have counts, wherever it is in a long name" (
+  pairs: Pairs,
+  before: List<Spelling>,
+  after: List<Spelling>,
+) {
+  look_alikes = LookAlikes.new(rows_of(pairs)) catch :tangled(_, _) { return }
+  (start, end) = (word(before).repeat(8), word(after).repeat(8))
+  middles = ["", "x", "xx", "y", "xy", "yx", "x y", "x-y", "ý", "ÿ", "\u{445}"]
+  expect Set.of(middles.map(middle => look_alikes.key(start + middle + end))).size == middles.size
+}
