@@ -39,17 +39,21 @@ ClaimantProblem is Shown {
   }
 }
 
-// Returns the claimants by world, id and kind. All later steps start from this order, so they can't
-// depend on the one that the studio used.
+// Returns the claimants by world, id and kind, each with their dates in order. All later steps
+// start from this order, so they can't depend on the one that the studio used.
 pub fn in_standard_order(claimants: [Claimant]) -> List<Claimant> {
-  claim if succeeds { is_permutation(result, claimants) }
+  claim succeeds == claimants.all_distinct(claimant => claimant.identity())
+  claim if succeeds {
+    is_permutation(result, claimants.map(claimant => claimant.with_dates_in_order()))
+  }
+
   claim if succeeds {
     every at in 1..result.size { is_listed_before(result[at - 1], result[at]) }
   }
 
   claim if succeeds { result.sorted(is_listed_before) }
 
-  var ordered = copy claimants
+  var ordered = claimants.map(claimant => claimant.with_dates_in_order())
   ordered.sort_with(is_listed_before)
   for at in 1..ordered.size {
     if not is_listed_before(ordered[at - 1], ordered[at]) {
@@ -60,12 +64,44 @@ pub fn in_standard_order(claimants: [Claimant]) -> List<Claimant> {
   ordered
 }
 
-pub proof fn order_is_ignored(a: [Claimant], b: [Claimant]) {
-  require is_permutation(a, b)
+pub fn Claimant.with_dates_in_order(self) -> Claimant {
+  Claimant { ..self, played: @played.sorted() }
+}
 
+// The same claimants with the same dates, in any order. The order of alternatives does count.
+pub spec fn are_reordered(a: [Claimant], b: [Claimant]) -> Bool {
+  is_permutation(
+    a.map(claimant => claimant.with_dates_in_order()),
+    b.map(claimant => claimant.with_dates_in_order()),
+  )
+}
+
+// So `are_reordered` does allow any order of dates.
+pub proof fn order_of_dates_is_ignored(a: Claimant, b: Claimant) {
+  require is_permutation(a.played, b.played), identical(b, Claimant { ..a, played: b.played })
+
+  claim identical(a.with_dates_in_order(), b.with_dates_in_order())
+
+  permutation_sorted(a.played.sorted(), b.played.sorted(), (x, y) => x < y)
+}
+
+pub proof fn order_is_ignored(a: [Claimant], b: [Claimant]) {
+  require are_reordered(a, b)
+
+  claim (in_standard_order(a) succeeds) == (in_standard_order(b) succeeds)
   claim if in_standard_order(a) returns first {
     if in_standard_order(b) returns second { identical(first, second) }
   }
+
+  first = a.map(claimant => claimant.with_dates_in_order())
+  second = b.map(claimant => claimant.with_dates_in_order())
+  permutation_distinct(first, second, claimant => claimant.identity())
+  prove every i in 0..a.size { first[i].identity() == a[i].identity() }
+  prove every i in 0..b.size { second[i].identity() == b[i].identity() }
+  prove first.all_distinct(claimant => claimant.identity())
+    == a.all_distinct(claimant => claimant.identity())
+  prove second.all_distinct(claimant => claimant.identity())
+    == b.all_distinct(claimant => claimant.identity())
 }
 
 fn is_listed_before(a: Claimant, b: Claimant) -> Bool {

@@ -39,11 +39,18 @@ HoldTooLong is Shown {
   fn text(self) -> Text { "hold_days would end a hold after the year 9999" }
 }
 
-// The rules that `settle` applies, which a game can also use for the renames that follow.
-pub fn Merge.rulebook(self) -> Rulebook { Rulebook.new(@policy.formats, @look_alikes, @reserved) }
+// The rules that `settle` applies, which a game can also use for the renames that follow. The lists
+// are sorted here, so that nothing in the rulebook can depend on the studio's order.
+pub fn Merge.rulebook(self) -> Rulebook {
+  Rulebook.new(@policy.formats, @look_alikes.map(row => row.sorted()).sorted(), @reserved.sorted())
+}
 
 // Fails, with a message for the studio, if the merge's data can't be used as it is.
 pub fn settle(merge: Merge) -> Settlement {
+  claim succeeds
+    == (merge.rulebook() returns rules
+      and claimants.in_standard_order(merge.claimants) returns ordered
+      and settle_in_order(ordered, rules, merge.date, merge.policy) succeeds)
   claim if succeeds {
     result == settle_in_order(
       claimants.in_standard_order(merge.claimants),
@@ -181,17 +188,47 @@ fn conflicts(ranked: [Ranked], awards: [Award]) -> List<Conflict> {
   })
 }
 
-pub proof fn order_of_claimants_is_ignored(a: Merge, b: Merge) {
-  require is_permutation(a.claimants, b.claimants)
+// A merge is settled in the same way in any order, or else it's refused in every order. That's the
+// order of the claimants, their dates, the reserved names, the table's rows and each row's entries.
+pub proof fn order_of_input_is_ignored(a: Merge, b: Merge) {
   require a.date == b.date and a.policy == b.policy
-  require a.reserved == b.reserved and a.look_alikes == b.look_alikes
+  require claimants.are_reordered(a.claimants, b.claimants)
+  require is_permutation(a.reserved, b.reserved)
+  require is_permutation(
+    a.look_alikes.map(row => row.sorted()),
+    b.look_alikes.map(row => row.sorted()),
+  )
 
+  claim if settle(a) returns _ { settle(b) never fails }
   claim if settle(a) returns first {
     if settle(b) returns second { first == second }
   }
 
   claimants.order_is_ignored(a.claimants, b.claimants)
+  prove identical(a.reserved.sorted(), b.reserved.sorted())
+  rows_sort_alike(a.look_alikes.map(row => row.sorted()), b.look_alikes.map(row => row.sorted()))
 }
+
+proof fn rows_sort_alike(a: [List<Text>], b: [List<Text>]) {
+  require is_permutation(a, b)
+
+  claim identical(a.sorted(), b.sorted())
+
+  first = a.sorted()
+  second = b.sorted()
+  prove is_permutation(first, second)
+  prove first.sorted((x, y) => x < y)
+  prove second.sorted((x, y) => x < y)
+  prove every i in 1..second.size {
+    second[i - 1] < second[i] or identical(second[i - 1], second[i])
+  } by {
+    rows_are_ordered(second[i - 1], second[i])
+  }
+
+  permutation_sorted(first, second, (x, y) => x < y)
+}
+
+proof fn rows_are_ordered(a: List<Text>, b: List<Text>) { claim a < b or b < a or identical(a, b) }
 
 // This is generic so that its proof needn't look inside the items, which makes the search slow.
 proof fn lists_each_once<T: Exact, U: Exact>(list: [U], reordered: [T], items: [T], f: fn(T) -> U) {

@@ -3,10 +3,10 @@
 // everyone asks at once, and whoever is beaten moves on to their next choice.
 import random
 import ./claimants { Claimant }
-import ./helpers { days_ago, merge_date }
+import ./helpers { character, days_ago, merge_date }
 import ./merge { Merge, Settlement }
 import ./outcomes { Outcome }
-import ./rulebook { Kind }
+import ./rulebook { Format, Kind }
 
 // Names match if they have the same group.
 table Name  | text: Text | group: Text | fits_character: Bool | fits_guild: Bool {
@@ -182,16 +182,19 @@ fn check_against_model(all: [Entrant]) {
   }
 }
 
-fn check_any_order(all: [Entrant], edit rng: random.Rng) {
-  request = merge_of(all)
+fn reordered(request: Merge, edit rng: random.Rng) -> Merge {
   var shuffled = copy request
   rng.shuffle(edit shuffled.claimants)
   rng.shuffle(edit shuffled.reserved)
   rng.shuffle(edit shuffled.look_alikes)
   for edit row in shuffled.look_alikes { rng.shuffle(edit row) }
   for edit claimant in shuffled.claimants { rng.shuffle(edit claimant.played) }
+  shuffled
+}
 
-  expect merge.settle(shuffled) == merge.settle(request)
+fn check_any_order(all: [Entrant], edit rng: random.Rng) {
+  request = merge_of(all)
+  expect merge.settle(reordered(request, edit rng)) == merge.settle(request)
 }
 
 test "a merge is settled as the model says" (all: Entrants) { check_against_model(all) }
@@ -199,6 +202,42 @@ test "a merge is settled as the model says" (all: Entrants) { check_against_mode
 test "the order of the input changes nothing" (all: Entrants, seed: u32) {
   var rng = random.new(seed)
   check_any_order(all, edit rng)
+}
+
+type Mistake = listed_twice(u8) | played_after_merge(u8) | tangled_row | empty_entry | tiny_names
+type Mistakes = List<Mistake> where it.size <= 4
+
+fn Merge.make(edit self, mistake: Mistake) {
+  match mistake {
+    :listed_twice(at) =>
+      @claimants.push(Claimant { ..@claimants[Int(at) % @claimants.size], name: "Ivy" })
+    :played_after_merge(at) => @claimants[Int(at) % @claimants.size].played.push(days_ago(-1))
+    :tangled_row => @look_alikes.push(["M", "nn{@look_alikes.size}"])
+    :empty_entry => @look_alikes.push(["a", ""])
+    :tiny_names => {
+      @policy.formats.character = Format { min_length: 1, max_length: 1 }
+      for _ in 0..40 { @claimants.push(character("{@claimants.size}")) }
+    }
+  }
+}
+
+fn refusal(request: Merge) -> Text? {
+  _ = merge.settle(request) catch problem { return "{problem}" }
+  none
+}
+
+test "a merge with mistakes is refused in the same words, in any order" (
+  all: Entrants,
+  first: Mistake,
+  others: Mistakes,
+  seed: u32,
+) {
+  var request = merge_of(all), rng = random.new(seed)
+  request.claimants.push(character("extra"))
+  for mistake in others + [first] { request.make(mistake) }
+
+  expect refusal(request) is not none
+  expect refusal(reordered(request, edit rng)) == refusal(request)
 }
 
 // Generated lists tend to be short, and alternatives only collide in a crowd.
