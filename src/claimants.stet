@@ -113,6 +113,10 @@ fn is_listed_before(a: Claimant, b: Claimant) -> Bool {
 // A date after the merge is a mistake in the studio's data, and would keep a claimant active for
 // good.
 pub fn check_dates(claimants: [Claimant], merge_date: Date) {
+  claim succeeds == every claimant in claimants {
+    claimant.created <= merge_date and every day in claimant.played { day <= merge_date }
+  }
+
   for claimant in claimants {
     if claimant.last_seen() > merge_date {
       fail ClaimantProblem.date_after_merge(claimant.identity())
@@ -121,6 +125,9 @@ pub fn check_dates(claimants: [Claimant], merge_date: Date) {
 }
 
 pub fn Claimant.last_seen(self) -> Date {
+  claim result == @created or @played.has(result)
+  claim @created <= result and every day in @played { day <= result }
+
   var latest = @created
   for day in @played {
     if day > latest { latest = day }
@@ -129,4 +136,8 @@ pub fn Claimant.last_seen(self) -> Date {
   latest
 }
 
-pub fn Claimant.days_played(self) -> Size { Set.of(@played).size }
+pub fn Claimant.days_played(self) -> Size {
+  claim result == SpecSet.of(@played).size()
+
+  Set.of(@played).size
+}

@@ -33,6 +33,20 @@ pub fn rank(
     every j in 0..i { not result[i].strength.beats(result[j].strength) }
   }
 
+  claim every entry in result {
+    entry.strength.standing
+        == standing_on_record(entry.claimant, old claimants, merge_date, absent_after_days)
+      and entry.strength.days_played == days_on_record(entry.claimant)
+      and entry.strength.created == entry.claimant.created
+  }
+
+  claim every i in 0..result.size {
+    every j in 0..i {
+      result[j].strength.beats(result[i].strength)
+        or appears_before(old claimants, result[j].claimant, result[i].claimant)
+    }
+  }
+
   // The criterion that puts one claimant ahead of another is true of their records.
   claim every i in 0..result.size {
     every j in 0..i {
@@ -46,7 +60,14 @@ pub fn rank(
   }
 
   var present_players = Set<Text>()
-  for claimant in claimants {
+  for at, claimant in claimants {
+    invariant every i in 0..at {
+      if claimants[i].kind is :character
+          and is_active(claimants[i], merge_date, absent_after_days) {
+        present_players.has(claimants[i].player)
+      }
+    }
+
     invariant every player in present_players {
       claimants.any(
         one => one.kind is :character
@@ -85,10 +106,12 @@ pub fn rank(
 }
 
 fn is_active(claimant: Claimant, merge_date: Date, absent_after_days: Int) -> Bool {
+  claim result == was_played_lately(claimant, merge_date, absent_after_days)
+
   time.days_between(claimant.last_seen(), merge_date) <= absent_after_days
 }
 
-table standing_of(was_played_lately: Bool, is_player_present: Bool) -> Standing {
+table standing_of(is_active: Bool, is_player_present: Bool) -> Standing {
   true  | _     => :active
   false | true  => :idle
   false | false => :absent
@@ -130,3 +153,33 @@ fn is_true_of(criterion: Criterion, winner: Claimant, loser: Claimant, all: [Cla
     :tie_break => winner.days_played() == loser.days_played() and winner.created == loser.created
   }
 }
+
+// For claims: a claimant's standing, as README.md defines it.
+pub spec fn standing_on_record(
+  claimant: Claimant,
+  all: [Claimant],
+  merge_date: Date,
+  absent_after_days: Int,
+) -> Standing {
+  if was_played_lately(claimant, merge_date, absent_after_days) { return :active }
+
+  is_player_present = any other in all {
+    other.kind is :character
+      and other.player == claimant.player
+      and was_played_lately(other, merge_date, absent_after_days)
+  }
+
+  if is_player_present { :idle } else { :absent }
+}
+
+pub spec fn was_played_lately(
+  claimant: Claimant,
+  merge_date: Date,
+  absent_after_days: Int,
+) -> Bool {
+  first_day = merge_date.day_number() - absent_after_days
+  claimant.created.day_number() >= first_day
+    or any day in claimant.played { day.day_number() >= first_day }
+}
+
+pub spec fn days_on_record(claimant: Claimant) -> Int { SpecSet.of(claimant.played).size() }
