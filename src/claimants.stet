@@ -65,6 +65,9 @@ pub fn in_standard_order(claimants: [Claimant]) -> List<Claimant> {
 }
 
 pub fn Claimant.with_dates_in_order(self) -> Claimant {
+  claim is_permutation(result.played, @played)
+  claim identical(result, Claimant { ..self, played: result.played })
+
   Claimant { ..self, played: @played.sorted() }
 }
 

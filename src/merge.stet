@@ -1,11 +1,14 @@
 // The library's entry point: `settle` decides who keeps each name when game worlds merge.
+// What it guarantees is in promises.stet.
+part promises
+
 import json { Json }
 import time { Date }
 import ./allocation { Award, Rank }
 import ./claimants { Claimant, Identity }
 import ./look_alikes { Key }
 import ./outcomes { Compensation, Hold, Outcome }
-import ./ranking { Ranked }
+import ./ranking { Ranked, Standing }
 import ./rulebook { Formats, Rulebook }
 
 pub data Merge {
@@ -47,17 +50,13 @@ pub fn Merge.rulebook(self) -> Rulebook {
 
 // Fails, with a message for the studio, if the merge's data can't be used as it is.
 pub fn settle(merge: Merge) -> Settlement {
-  claim succeeds
-    == (merge.rulebook() returns rules
-      and claimants.in_standard_order(merge.claimants) returns ordered
-      and settle_in_order(ordered, rules, merge.date, merge.policy) succeeds)
+  // These only hand the promises what they need.
+  spec book = merge.rulebook()
+  spec ordered = claimants.in_standard_order(merge.claimants)
+  spec settlement = settle_in_order(ordered, book, merge.date, merge.policy)
+  claim succeeds == (book succeeds and ordered succeeds and settlement succeeds)
   claim if succeeds {
-    result == settle_in_order(
-      claimants.in_standard_order(merge.claimants),
-      merge.rulebook(),
-      merge.date,
-      merge.policy,
-    )
+    book returns _ and ordered returns _ and settlement returns _ and result == settlement
   }
 
   rules = merge.rulebook()
@@ -65,54 +64,13 @@ pub fn settle(merge: Merge) -> Settlement {
 }
 
 fn settle_in_order(ordered: [Claimant], rules: Rulebook, date: Date, policy: Policy) -> Settlement {
-  // Every claimant has one outcome.
+  spec entries = ranking.rank(ordered, date, policy.absent_after_days)
+  spec given = allocation.allocate(rules, entries)
   claim if succeeds {
-    is_permutation(
-      result.outcomes.map(one => (one.claimant, one.player, one.old_name)),
-      ordered.map(claimant => (claimant.identity(), claimant.player, claimant.name)),
-    )
-  }
-
-  // Every final name is allowed.
-  claim if succeeds {
-    every one in result.outcomes { rules.fault(one.claimant.kind, one.name) is none }
-  }
-
-  // No two claimants have names that match, whether they're final or held.
-  claim if succeeds {
-    every i, one in result.outcomes {
-      every j, other in result.outcomes {
-        every key: Key {
-          if has_name(one, rules, key) and has_name(other, rules, key) { i == j }
-        }
-      }
-    }
-  }
-
-  // An allowed name that nobody else had is kept.
-  claim if succeeds {
-    every i, one in result.outcomes {
-      if rules.fault(one.claimant.kind, one.old_name) is none
-          and (every j, other in result.outcomes {
-            i == j or rules.key(other.old_name) != rules.key(one.old_name)
-          }) {
-        one.status is :kept
-      }
-    }
-  }
-
-  // Everyone either keeps their name, or is compensated and told why.
-  claim if succeeds {
-    every one in result.outcomes {
-      if one.status is :kept {
-        one.name == one.old_name
-      } else {
-        one.compensation is some(paid)
-          and paid.free_renames == 1
-          and paid.credits >= policy.credits_per_loss
-          and one.explanation is not none
-      }
-    }
+    entries returns _
+      and given returns _
+      and result.outcomes.size == entries.size
+      and every i, one in result.outcomes { reports(one, entries[i].claimant, given[i], policy) }
   }
 
   hold_until = date.plus_days(policy.hold_days) else fail HoldTooLong {}
@@ -126,20 +84,6 @@ fn settle_in_order(ordered: [Claimant], rules: Rulebook, date: Date, policy: Pol
     invariant every i, one in outcomes { reports(one, ranked[i].claimant, awards[i], policy) }
 
     outcomes.push(outcome(ranked[rank], award, policy, hold_until))
-  }
-
-  proof lists_each_once(
-    outcomes.map(one => (one.claimant, one.player, one.old_name)),
-    ranked.map(entry => entry.claimant),
-    ordered,
-    claimant => (claimant.identity(), claimant.player, claimant.name),
-  )
-  prove every i, one in outcomes {
-    if one.status is not :kept and rules.fault(one.claimant.kind, one.old_name) is none {
-      awards[i].lost_to is some(keeper)
-        and keeper < i
-        and rules.key(outcomes[keeper].old_name) == rules.key(one.old_name)
-    }
   }
 
   Settlement { outcomes, conflicts: conflicts(ranked, awards) }
@@ -186,60 +130,6 @@ fn conflicts(ranked: [Ranked], awards: [Award]) -> List<Conflict> {
     keeper = ranked[rank].claimant
     Conflict { name: keeper.name, keeper: keeper.identity(), losers: losers[rank] }
   })
-}
-
-// A merge is settled in the same way in any order, or else it's refused in every order. That's the
-// order of the claimants, their dates, the reserved names, the table's rows and each row's entries.
-pub proof fn order_of_input_is_ignored(a: Merge, b: Merge) {
-  require a.date == b.date and a.policy == b.policy
-  require claimants.are_reordered(a.claimants, b.claimants)
-  require is_permutation(a.reserved, b.reserved)
-  require is_permutation(
-    a.look_alikes.map(row => row.sorted()),
-    b.look_alikes.map(row => row.sorted()),
-  )
-
-  claim if settle(a) returns _ { settle(b) never fails }
-  claim if settle(a) returns first {
-    if settle(b) returns second { first == second }
-  }
-
-  claimants.order_is_ignored(a.claimants, b.claimants)
-  prove identical(a.reserved.sorted(), b.reserved.sorted())
-  rows_sort_alike(a.look_alikes.map(row => row.sorted()), b.look_alikes.map(row => row.sorted()))
-}
-
-proof fn rows_sort_alike(a: [List<Text>], b: [List<Text>]) {
-  require is_permutation(a, b)
-
-  claim identical(a.sorted(), b.sorted())
-
-  first = a.sorted()
-  second = b.sorted()
-  prove is_permutation(first, second)
-  prove first.sorted((x, y) => x < y)
-  prove second.sorted((x, y) => x < y)
-  prove every i in 1..second.size {
-    second[i - 1] < second[i] or identical(second[i - 1], second[i])
-  } by {
-    rows_are_ordered(second[i - 1], second[i])
-  }
-
-  permutation_sorted(first, second, (x, y) => x < y)
-}
-
-proof fn rows_are_ordered(a: List<Text>, b: List<Text>) { claim a < b or b < a or identical(a, b) }
-
-// This is generic so that its proof needn't look inside the items, which makes the search slow.
-proof fn lists_each_once<T: Exact, U: Exact>(list: [U], reordered: [T], items: [T], f: fn(T) -> U) {
-  require identical(list, reordered.map(f)) and is_permutation(reordered, items)
-
-  claim is_permutation(list, items.map(f))
-}
-
-// For claims: the outcome's final name, or the one that's held for it, has this key.
-fn has_name(one: Outcome, rules: Rulebook, key: Key) -> Bool {
-  rules.key(one.name) == key or (one.held is some(hold) and rules.key(hold.name) == key)
 }
 
 // The outcome says what the award does.

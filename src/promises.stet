@@ -1,0 +1,239 @@
+// What `settle` promises of every merge. None of this runs.
+//
+// The promises take "match" and "allowed" from the merge's rulebook. `records[i]` is what the
+// studio said of the claimant who has `outcomes[i]`, and `j < i` means that j has the stronger
+// claim. The first two promises prove that.
+part of merge
+
+// Every claimant has exactly one outcome.
+pub proof fn everyone_has_one_outcome(merge: Merge) {
+  spec records = merge.records()
+  claim if settle(merge) returns settlement {
+    is_permutation(records, merge.claimants.map(claimant => claimant.with_dates_in_order()))
+      and settlement.outcomes.size == records.size
+      and every i, one in settlement.outcomes {
+        one.claimant == records[i].identity()
+          and one.player == records[i].player
+          and one.old_name == records[i].name
+      }
+  }
+
+  claim if settle(merge) returns settlement {
+    settlement.outcomes.all_distinct(one => one.claimant)
+  }
+}
+
+// The outcomes are in the order of README.md's ranking, down to the tie-break.
+pub proof fn the_strongest_claim_is_first(merge: Merge) {
+  spec records = merge.records()
+  claim if settle(merge) returns _ {
+    every i in 0..records.size {
+      every j in 0..i {
+        merge.place(records[j], records) < merge.place(records[i], records)
+      }
+    }
+  }
+}
+
+// Every final name is allowed, and so is every held one.
+pub proof fn every_name_is_allowed(merge: Merge) {
+  spec rules = merge.rulebook()
+  claim if settle(merge) returns settlement {
+    every one in settlement.outcomes {
+      rules.fault(one.claimant.kind, one.name) is none
+        and (one.held is not some(hold) or rules.fault(one.claimant.kind, hold.name) is none)
+    }
+  }
+}
+
+// No two claimants have names that match, whether they're final or held.
+pub proof fn no_two_names_match(merge: Merge) {
+  spec rules = merge.rulebook()
+  claim if settle(merge) returns settlement {
+    every i, one in settlement.outcomes {
+      every j, other in settlement.outcomes {
+        every key: Key {
+          if has_name(one, rules, key) and has_name(other, rules, key) { i == j }
+        }
+      }
+    }
+  }
+}
+
+// An allowed name that nobody else had is kept.
+pub proof fn an_uncontested_name_is_kept(merge: Merge) {
+  spec rules = merge.rulebook()
+  claim if settle(merge) returns settlement {
+    every i, one in settlement.outcomes {
+      if had_allowed_name(one, rules)
+          and (every j, other in settlement.outcomes {
+            i == j or rules.key(other.old_name) != rules.key(one.old_name)
+          }) {
+        one.status is :kept and one.name == one.old_name
+      }
+    }
+  }
+}
+
+// A name is kept just if it's allowed, and no stronger claimant had an allowed one that matches it.
+pub proof fn a_name_stays_with_its_strongest_claimant(merge: Merge) {
+  spec rules = merge.rulebook()
+  claim if settle(merge) returns settlement {
+    every i, one in settlement.outcomes {
+      if one.status is :kept {
+        had_allowed_name(one, rules)
+          and every j in 0..i { not is_rival(settlement.outcomes[j], one, rules) }
+      }
+    }
+  }
+
+  claim if settle(merge) returns settlement {
+    every i, one in settlement.outcomes {
+      if had_allowed_name(one, rules)
+          and (every j, other in settlement.outcomes {
+            j >= i or not is_rival(other, one, rules)
+          }) {
+        one.status is :kept
+      }
+    }
+  }
+}
+
+// Nobody gets, or has held for them, a name like one that was only someone else's.
+pub proof fn nobody_gets_anothers_old_name(merge: Merge) {
+  spec rules = merge.rulebook()
+  claim if settle(merge) returns settlement {
+    every one in settlement.outcomes {
+      every other in settlement.outcomes {
+        if has_name(one, rules, rules.key(other.old_name)) {
+          rules.key(one.old_name) == rules.key(other.old_name)
+        }
+      }
+    }
+  }
+}
+
+// Everyone either keeps their name, or is compensated and told why.
+pub proof fn every_loss_is_compensated(merge: Merge) {
+  claim if settle(merge) returns settlement {
+    every one in settlement.outcomes {
+      if one.status is :kept {
+        one.name == one.old_name
+      } else {
+        one.compensation is some(paid)
+          and paid.free_renames == 1
+          and paid.credits >= merge.policy.credits_per_loss
+          and one.explanation is not none
+      }
+    }
+  }
+}
+
+// A merge is settled in the same way in any order, or else it's refused in every order. That's the
+// order of the claimants, their dates, the reserved names, the table's rows and each row's entries.
+pub proof fn order_of_input_is_ignored(a: Merge, b: Merge) {
+  require a.date == b.date and a.policy == b.policy
+  require claimants.are_reordered(a.claimants, b.claimants)
+  require is_permutation(a.reserved, b.reserved)
+  require is_permutation(
+    a.look_alikes.map(row => row.sorted()),
+    b.look_alikes.map(row => row.sorted()),
+  )
+
+  claim if settle(a) returns _ { settle(b) never fails }
+  claim if settle(a) returns first {
+    if settle(b) returns second { first == second }
+  }
+
+  claimants.order_is_ignored(a.claimants, b.claimants)
+  prove identical(a.reserved.sorted(), b.reserved.sorted())
+  rows_sort_alike(a.look_alikes.map(row => row.sorted()), b.look_alikes.map(row => row.sorted()))
+}
+
+proof fn rows_sort_alike(a: [List<Text>], b: [List<Text>]) {
+  require is_permutation(a, b)
+
+  claim identical(a.sorted(), b.sorted())
+
+  first = a.sorted()
+  second = b.sorted()
+  prove is_permutation(first, second)
+  prove first.sorted((x, y) => x < y)
+  prove second.sorted((x, y) => x < y)
+  prove every i in 1..second.size {
+    second[i - 1] < second[i] or identical(second[i - 1], second[i])
+  } by {
+    rows_are_ordered(second[i - 1], second[i])
+  }
+
+  permutation_sorted(first, second, (x, y) => x < y)
+}
+
+proof fn rows_are_ordered(a: List<Text>, b: List<Text>) { claim a < b or b < a or identical(a, b) }
+
+// For claims: the outcome's final name, or the one that's held for it, has this key.
+fn has_name(one: Outcome, rules: Rulebook, key: Key) -> Bool {
+  rules.key(one.name) == key or (one.held is some(hold) and rules.key(hold.name) == key)
+}
+
+// The ranking that `settle` uses.
+fn Merge.ranked(self) -> List<Ranked> {
+  spec records = result.map(entry => entry.claimant)
+  claim if succeeds { records.all_distinct(record => record.identity()) }
+  claim if succeeds {
+    every entry in result {
+      entry.strength.standing == @standing(entry.claimant, records)
+    }
+  }
+
+  claim if succeeds {
+    every i in 0..records.size {
+      every j in 0..i { @place(records[j], records) < @place(records[i], records) }
+    }
+  }
+
+  listed = claimants.in_standard_order(@claimants)
+  spec ordered = listed
+  ranked = ranking.rank(listed, @date, @policy.absent_after_days)
+  spec all = ranked.map(entry => entry.claimant)
+  prove ordered.all_distinct(record => record.identity())
+  proof permutation_distinct(all, ordered, record => record.identity())
+  proof permutation_has_same_items(all, ordered)
+  prove every entry in ranked { entry.strength.standing == @standing(entry.claimant, all) }
+  prove every i in 0..ordered.size {
+    every j in 0..i { listing(ordered[j]) < listing(ordered[i]) }
+  }
+
+  prove every i in 0..all.size {
+    every j in 0..i {
+      ranked[j].strength.beats(ranked[i].strength) or listing(all[j]) < listing(all[i])
+    }
+  }
+
+  ranked
+}
+
+// The studio's records, in the order of the outcomes.
+fn Merge.records(self) -> List<Claimant> { @ranked().map(entry => entry.claimant) }
+
+// The lower place is the stronger claim.
+spec fn Merge.place(self, record: Claimant, all: [Claimant]) -> (Int, Int, Date, Listing) {
+  (Int(@standing(record, all)), -ranking.days_on_record(record), record.created, listing(record))
+}
+
+// What breaks a full tie. A character comes before a guild.
+type Listing = (Text, Text, Bool)
+
+spec fn listing(record: Claimant) -> Listing { (record.world, record.id, record.kind is :guild) }
+
+spec fn Merge.standing(self, record: Claimant, all: [Claimant]) -> Standing {
+  ranking.standing_on_record(record, all, @date, @policy.absent_after_days)
+}
+
+fn had_allowed_name(one: Outcome, rules: Rulebook) -> Bool {
+  rules.fault(one.claimant.kind, one.old_name) is none
+}
+
+fn is_rival(other: Outcome, one: Outcome, rules: Rulebook) -> Bool {
+  had_allowed_name(other, rules) and rules.key(other.old_name) == rules.key(one.old_name)
+}
