@@ -79,6 +79,35 @@ pub fn allocate(rules: Rulebook, ranked: [Ranked]) -> List<Award> {
     }
   }
 
+  // Each loser gets their first alternative that isn't refused, and one is only refused as taken if
+  // someone stands in the way.
+  claim if succeeds {
+    every i, award in result { award.follows_wishes(rules, ranked[i]) }
+  }
+
+  claim if succeeds {
+    every i, award in result {
+      every wish: Text {
+        if award.was_denied(wish) {
+          key = rules.key(wish)
+          (any j, owner in ranked { j != i and had_right_to(key, rules, owner, ranked[i]) })
+            or (any j in 0..i { result[j].has(rules, key) })
+        }
+      }
+    }
+  }
+
+  // A claim says nothing of a call that doesn't return, so callers need this to use the one above.
+  claim if succeeds {
+    every entry in ranked {
+      old_key(rules, entry) returns _ and has_allowed_name(rules, entry) returns _
+    }
+  }
+
+  claim if succeeds {
+    every award in result { award.has_keys(rules) }
+  }
+
   var pool = Pool.new(rules, ranked), generator = Generator.new(rules), awards = List<Award>()
   spec start = pool
   for rank in 0..ranked.size {
@@ -105,6 +134,21 @@ pub fn allocate(rules: Rulebook, ranked: [Ranked]) -> List<Award> {
       }
     }
 
+    invariant every award in awards { award.has_keys(rules) }
+    invariant every i, award in awards { award.follows_wishes(rules, ranked[i]) }
+    invariant every key, holder in pool.holders {
+      start.holders.get(key) == holder or holder < rank and awards[holder].has(rules, key)
+    }
+
+    invariant every i, award in awards {
+      every wish: Text {
+        if award.was_denied(wish) {
+          start.blocks(rules.key(wish), i, old_key(rules, ranked[i]))
+            or (pool.holders.get(rules.key(wish)) is some(holder) and holder < i)
+        }
+      }
+    }
+
     award = pool.award(rules, ranked, rank, edit generator)
     prove if has_allowed_name(rules, ranked[rank]) {
       start.holders.get(old_key(rules, ranked[rank])) is some(keeper)
@@ -121,12 +165,76 @@ pub fn allocate(rules: Rulebook, ranked: [Ranked]) -> List<Award> {
     awards.push(award)
   }
 
+  proof denials_have_a_cause(rules, ranked, awards, start, pool)
   awards
+}
+
+proof fn denials_have_a_cause(
+  rules: Rulebook,
+  ranked: [Ranked],
+  awards: [Award],
+  start: Pool,
+  end: Pool,
+) {
+  require awards.size == ranked.size
+  require every entry in ranked { old_key(rules, entry) returns _ }
+  require every key in start.former {
+    any entry in ranked { old_key(rules, entry) == key }
+  }
+
+  require every key, keeper in start.holders {
+    keeper < ranked.size
+      and has_allowed_name(rules, ranked[keeper])
+      and old_key(rules, ranked[keeper]) == key
+  }
+
+  require every key, holder in end.holders {
+    start.holders.get(key) == holder or holder < awards.size and awards[holder].has(rules, key)
+  }
+
+  require every i, award in awards {
+    every wish: Text {
+      if award.was_denied(wish) {
+        start.blocks(rules.key(wish), i, old_key(rules, ranked[i]))
+          or (end.holders.get(rules.key(wish)) is some(holder) and holder < i)
+      }
+    }
+  }
+
+  claim every i, award in awards {
+    every wish: Text {
+      if award.was_denied(wish) {
+        key = rules.key(wish)
+        (any j, owner in ranked { j != i and had_right_to(key, rules, owner, ranked[i]) })
+          or (any j in 0..i { awards[j].has(rules, key) })
+      }
+    }
+  }
+
+  prove every asker in ranked {
+    every key, keeper in start.holders { had_right_to(key, rules, ranked[keeper], asker) }
+  }
+
+  prove every i, asker in ranked {
+    every key in start.former {
+      if key != old_key(rules, asker) {
+        any j, owner in ranked { j != i and had_right_to(key, rules, owner, asker) }
+      }
+    }
+  }
 }
 
 // Starts with each allowed name in the hands of its strongest claimant.
 fn Pool.new(rules: Rulebook, ranked: [Ranked]) -> Pool {
   claim every entry in ranked { result.former.has(old_key(rules, entry)) }
+  claim every entry in ranked {
+    old_key(rules, entry) returns _ and has_allowed_name(rules, entry) returns _
+  }
+
+  claim every key in result.former {
+    any entry in ranked { old_key(rules, entry) == key }
+  }
+
   claim every entry in ranked {
     every alternative in entry.claimant.alternatives {
       result.requested.has(rules.key(alternative))
@@ -148,6 +256,14 @@ fn Pool.new(rules: Rulebook, ranked: [Ranked]) -> Pool {
   var holders = Map<Key, Rank>(), former = Set<Key>(), requested = Set<Key>()
   for rank, entry in ranked {
     invariant every i in 0..rank { former.has(old_key(rules, ranked[i])) }
+    invariant every i in 0..rank {
+      old_key(rules, ranked[i]) returns _ and has_allowed_name(rules, ranked[i]) returns _
+    }
+
+    invariant every key in former {
+      any i in 0..rank { old_key(rules, ranked[i]) == key }
+    }
+
     invariant every i in 0..rank {
       every alternative in ranked[i].claimant.alternatives { requested.has(rules.key(alternative)) }
     }
@@ -232,6 +348,16 @@ fn Pool.replacement(
     }
   }
 
+  claim if succeeds { result.follows_wishes(rules, entry) }
+  claim if succeeds {
+    every wish: Text {
+      if result.was_denied(wish) {
+        @holders.has(rules.key(wish))
+          or (@former.has(rules.key(wish)) and rules.key(wish) != old_key(rules, entry))
+      }
+    }
+  }
+
   claimant = entry.claimant
   (choice, refused) = @first_free_alternative(rules, claimant)
 
@@ -255,8 +381,21 @@ fn Pool.first_free_alternative(
     claimant.alternatives.has(name) and @refusal(rules, claimant, name) is none
   }
 
+  claim result.1.size <= claimant.alternatives.size
+  claim result.0 == claimant.alternatives.get(result.1.size)
+  claim every at, one in result.1 {
+    one.alternative == claimant.alternatives[at]
+      and @refusal(rules, claimant, one.alternative) == one.reason
+  }
+
   var refused = List<Refused>()
-  for alternative in claimant.alternatives {
+  for done, alternative in claimant.alternatives {
+    invariant refused.size == done
+    invariant every at, one in refused {
+      one.alternative == claimant.alternatives[at]
+        and @refusal(rules, claimant, one.alternative) == one.reason
+    }
+
     reason = @refusal(rules, claimant, alternative) else return (alternative, refused)
     refused.push(Refused { alternative, reason })
   }
@@ -297,6 +436,46 @@ fn Award.is_sound(self, rules: Rulebook, ranked: [Ranked], rank: Rank) -> Bool {
     and criterion == ranked[keeper].strength.deciding_criterion(entry.strength)
 }
 
+// The alternatives are refused in order, each for its own fault if it has one, until one is given.
+// That one is only held if the player is absent.
+fn Award.follows_wishes(self, rules: Rulebook, entry: Ranked) -> Bool {
+  loss = @loss else return true
+  wishes = entry.claimant.alternatives
+  choice = wishes.get(loss.refused.size)
+  is_given = choice is not none and entry.strength.standing is not :absent
+
+  loss.refused.size <= wishes.size
+    and loss.is_temporary == not is_given
+    and (if is_given { choice == @name and @held is none } else { choice == @held })
+    and every at, one in loss.refused {
+      one.alternative == wishes[at] and choice != one.alternative and match one.reason {
+        :not_allowed(fault) => rules.fault(entry.claimant.kind, one.alternative) == fault
+        :taken => rules.fault(entry.claimant.kind, one.alternative) is none
+      }
+    }
+}
+
+spec fn Award.has_keys(self, rules: Rulebook) -> Bool {
+  rules.key(@name) returns _ and (@held is not some(held) or rules.key(held) returns _)
+}
+
+// Of a pool that's new: the key is someone else's from the start.
+spec fn Pool.blocks(self, key: Key, rank: Int, own_key: Key) -> Bool {
+  (@holders.get(key) is some(keeper) and keeper != rank) or (@former.has(key) and key != own_key)
+}
+
+// This alternative was refused as taken.
+internal spec fn Award.was_denied(self, wish: Str) -> Bool {
+  @loss is some(loss)
+    and any one in loss.refused { one.reason is :taken and one.alternative == wish }
+}
+
+// The owner's old name has this key. If both it and the asker's were invalid, neither has the
+// right.
+internal fn had_right_to(key: Key, rules: Rulebook, owner: Ranked, asker: Ranked) -> Bool {
+  old_key(rules, owner) == key and (has_allowed_name(rules, owner) or old_key(rules, asker) != key)
+}
+
 fn contests(rules: Rulebook, rival: Ranked, entry: Ranked) -> Bool {
   has_allowed_name(rules, rival) and old_key(rules, rival) == old_key(rules, entry)
 }
@@ -307,7 +486,7 @@ fn has_allowed_name(rules: Rulebook, entry: Ranked) -> Bool {
   rules.fault(entry.claimant.kind, entry.claimant.name) is none
 }
 
-fn Award.has(self, rules: Rulebook, key: Key) -> Bool {
+internal fn Award.has(self, rules: Rulebook, key: Key) -> Bool {
   rules.key(@name) == key or (@held is some(held) and rules.key(held) == key)
 }
 

@@ -7,7 +7,7 @@ import time { Date }
 import ./allocation { Award, Rank }
 import ./claimants { Claimant, Identity }
 import ./look_alikes { Key }
-import ./outcomes { Compensation, Hold, Outcome }
+import ./outcomes { Compensation, Hold, Outcome, Status }
 import ./ranking { Ranked, Standing }
 import ./rulebook { Formats, Rulebook }
 
@@ -70,7 +70,9 @@ fn settle_in_order(ordered: [Claimant], rules: Rulebook, date: Date, policy: Pol
     entries returns _
       and given returns _
       and result.outcomes.size == entries.size
-      and every i, one in result.outcomes { reports(one, entries[i].claimant, given[i], policy) }
+      and every i, one in result.outcomes {
+        reports(one, entries[i], given[i], policy, date.plus_days(policy.hold_days))
+      }
   }
 
   hold_until = date.plus_days(policy.hold_days) else fail HoldTooLong {}
@@ -81,7 +83,7 @@ fn settle_in_order(ordered: [Claimant], rules: Rulebook, date: Date, policy: Pol
   var outcomes = List<Outcome>()
   for rank, award in awards {
     invariant outcomes.size == rank
-    invariant every i, one in outcomes { reports(one, ranked[i].claimant, awards[i], policy) }
+    invariant every i, one in outcomes { reports(one, ranked[i], awards[i], policy, hold_until) }
 
     outcomes.push(outcome(ranked[rank], award, policy, hold_until))
   }
@@ -90,7 +92,7 @@ fn settle_in_order(ordered: [Claimant], rules: Rulebook, date: Date, policy: Pol
 }
 
 fn outcome(entry: Ranked, award: Award, policy: Policy, hold_until: Date) -> Outcome {
-  claim reports(result, entry.claimant, award, policy)
+  claim reports(result, entry, award, policy, hold_until)
 
   claimant = entry.claimant
   kept = Outcome {
@@ -133,18 +135,36 @@ fn conflicts(ranked: [Ranked], awards: [Award]) -> List<Conflict> {
 }
 
 // The outcome says what the award does.
-spec fn reports(one: Outcome, claimant: Claimant, award: Award, policy: Policy) -> Bool {
-  one.claimant.kind == claimant.kind
+spec fn reports(
+  one: Outcome,
+  entry: Ranked,
+  award: Award,
+  policy: Policy,
+  hold_until: Date?,
+) -> Bool {
+  claimant = entry.claimant
+  is_about_claimant = one.claimant.kind == claimant.kind
     and one.claimant.world == claimant.world
     and one.claimant.id == claimant.id
     and one.player == claimant.player
     and one.old_name == claimant.name
-    and one.name == award.name
-    and (one.status is :kept) == (award.loss is none)
-    and (one.held is not some(hold) or award.held == hold.name)
-    and (one.status is :kept
-      or (one.compensation is some(paid)
-        and paid.free_renames == 1
-        and paid.credits >= policy.credits_per_loss
-        and one.explanation is not none))
+
+  is_about_claimant and one.name == award.name and match award.loss {
+    none => one.status is :kept
+      and one.held is none
+      and one.compensation is none
+      and one.explanation is none
+    some(loss) => one.status
+        == (if loss.is_temporary { Status.temporary } else { Status.alternative })
+      and (if one.held is some(hold) {
+        award.held == hold.name and hold_until == hold.until
+      } else {
+        award.held is none
+      })
+      and one.compensation is some(paid)
+      and paid.free_renames == 1
+      and paid.credits
+        == policy.credits_per_loss + policy.credits_per_day_played * entry.strength.days_played
+      and one.explanation is not none
+  }
 }

@@ -113,16 +113,139 @@ pub proof fn nobody_gets_anothers_old_name(merge: Merge) {
   }
 }
 
-// Everyone either keeps their name, or is compensated and told why.
-pub proof fn every_loss_is_compensated(merge: Merge) {
+// If I passed over an allowed alternative and someone else ends with it, or one like it, they have
+// the stronger claim or it was theirs already.
+pub proof fn no_alternative_is_lost_to_a_weaker_claim(merge: Merge) {
+  spec rules = merge.rulebook()
+  spec records = merge.records()
   claim if settle(merge) returns settlement {
-    every one in settlement.outcomes {
+    every i, one in settlement.outcomes {
+      every at, wish in records[i].alternatives {
+        if was_passed_over(at, records[i], one) and rules.fault(one.claimant.kind, wish) is none {
+          every j, other in settlement.outcomes {
+            if has_name(other, rules, rules.key(wish)) {
+              j < i or rules.key(other.old_name) == rules.key(wish)
+            }
+          }
+        }
+      }
+    }
+  }
+
+  no_free_alternative_is_passed_over(merge)
+  no_two_names_match(merge)
+  nobody_gets_anothers_old_name(merge)
+}
+
+// An allowed alternative is only passed over if someone else had it, or a stronger claimant got it.
+pub proof fn no_free_alternative_is_passed_over(merge: Merge) {
+  spec rules = merge.rulebook()
+  spec records = merge.records()
+  claim if settle(merge) returns settlement {
+    every i, one in settlement.outcomes {
+      every at, wish in records[i].alternatives {
+        if was_passed_over(at, records[i], one) and rules.fault(one.claimant.kind, wish) is none {
+          key = rules.key(wish)
+          (any j, other in settlement.outcomes { j != i and had_right_to(key, other, one, rules) })
+            or (any j in 0..i { has_name(settlement.outcomes[j], rules, key) })
+        }
+      }
+    }
+  }
+
+  if settle(merge) returns settlement {
+    awards = allocation.allocate(rules, merge.ranked())
+    prove every i, one in settlement.outcomes {
+      every at, wish in records[i].alternatives {
+        if was_passed_over(at, records[i], one) {
+          awards[i].loss is some(loss)
+            and at < loss.refused.size
+            and loss.refused[at].alternative == wish
+        }
+      }
+    }
+
+    prove every i, one in settlement.outcomes {
+      every at, wish in records[i].alternatives {
+        if was_passed_over(at, records[i], one) and rules.fault(one.claimant.kind, wish) is none {
+          awards[i].was_denied(wish)
+        }
+      }
+    }
+
+    prove every j, entry in merge.ranked() {
+      settlement.outcomes[j].old_name == entry.claimant.name
+        and settlement.outcomes[j].claimant.kind == entry.claimant.kind
+    }
+
+    prove every j, award in awards {
+      every key: Key {
+        award.has(rules, key) == has_name(settlement.outcomes[j], rules, key)
+      }
+    }
+
+    ranked = merge.ranked()
+    prove every i, one in settlement.outcomes {
+      every wish: Text {
+        if awards[i].was_denied(wish) {
+          key = rules.key(wish)
+          (any j, owner in ranked {
+            j != i and allocation.had_right_to(key, rules, owner, ranked[i])
+          }) or (any j in 0..i { has_name(settlement.outcomes[j], rules, key) })
+        }
+      }
+    }
+
+    prove every i, one in settlement.outcomes {
+      every key: Key {
+        if any j, owner in ranked {
+          j != i and allocation.had_right_to(key, rules, owner, ranked[i])
+        } {
+          any j, other in settlement.outcomes { j != i and had_right_to(key, other, one, rules) }
+        }
+      }
+    }
+  }
+}
+
+// Only my own alternatives are given to me. One is held, for the policy's days, just if I'm absent.
+pub proof fn an_alternative_is_held_for_the_absent(merge: Merge) {
+  spec records = merge.records()
+  claim if settle(merge) returns settlement {
+    every i, one in settlement.outcomes {
+      if one.status is :alternative {
+        records[i].alternatives.has(one.name) and merge.standing(records[i], records) is not :absent
+      }
+    }
+  }
+
+  claim if settle(merge) returns settlement {
+    every i, one in settlement.outcomes {
+      if one.held is some(hold) {
+        one.status is :temporary
+          and records[i].alternatives.has(hold.name)
+          and merge.standing(records[i], records) is :absent
+          and merge.date.plus_days(merge.policy.hold_days) == hold.until
+      }
+    }
+  }
+}
+
+// Everyone either keeps their name and gets nothing, or is compensated as the policy says and told
+// why.
+pub proof fn every_loss_is_compensated(merge: Merge) {
+  spec records = merge.records()
+  claim if settle(merge) returns settlement {
+    every i, one in settlement.outcomes {
       if one.status is :kept {
-        one.name == one.old_name
+        one.name == one.old_name and one.compensation is none and one.explanation is none
       } else {
         one.compensation is some(paid)
           and paid.free_renames == 1
           and paid.credits >= merge.policy.credits_per_loss
+          and paid.credits
+            == merge.policy.credits_per_loss
+              + merge.policy.credits_per_day_played * ranking.days_on_record(records[i])
           and one.explanation is not none
       }
     }
@@ -236,4 +359,22 @@ fn had_allowed_name(one: Outcome, rules: Rulebook) -> Bool {
 
 fn is_rival(other: Outcome, one: Outcome, rules: Rulebook) -> Bool {
   had_allowed_name(other, rules) and rules.key(other.old_name) == rules.key(one.old_name)
+}
+
+// The other's old name has this key. If it and mine were both invalid, neither has the better
+// right.
+fn had_right_to(key: Key, other: Outcome, one: Outcome, rules: Rulebook) -> Bool {
+  rules.key(other.old_name) == key
+    and (had_allowed_name(other, rules) or rules.key(one.old_name) != key)
+}
+
+// A loser got neither the alternative at this position, nor one that they liked better.
+spec fn was_passed_over(at: Int, record: Claimant, one: Outcome) -> Bool {
+  one.status is not :kept
+    and every position, wish in record.alternatives { position > at or not is_chosen(wish, one) }
+}
+
+spec fn is_chosen(wish: Str, one: Outcome) -> Bool {
+  (one.status is :alternative and one.name == wish)
+    or (one.held is some(hold) and hold.name == wish)
 }
