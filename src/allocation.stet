@@ -79,10 +79,19 @@ pub fn allocate(rules: Rulebook, ranked: [Ranked]) -> List<Award> {
     }
   }
 
+  // Whoever a name is lost to does keep it.
+  claim if succeeds {
+    every award in result {
+      award.lost_to is not some(keeper) or (keeper < result.size and result[keeper].loss is none)
+    }
+  }
+
   // Each loser gets their first alternative that isn't refused, and one is only refused as taken if
   // someone stands in the way.
   claim if succeeds {
-    every i, award in result { award.follows_wishes(rules, ranked[i]) }
+    every i, award in result {
+      award.follows_wishes(ranked[i]) and award.refuses_truly(rules, ranked[i].claimant.kind)
+    }
   }
 
   claim if succeeds {
@@ -134,8 +143,16 @@ pub fn allocate(rules: Rulebook, ranked: [Ranked]) -> List<Award> {
       }
     }
 
+    invariant every award in awards {
+      award.lost_to is not some(keeper) or (keeper < rank and awards[keeper].loss is none)
+    }
+
+    invariant every _, keeper in start.holders { keeper >= rank or awards[keeper].loss is none }
     invariant every award in awards { award.has_keys(rules) }
-    invariant every i, award in awards { award.follows_wishes(rules, ranked[i]) }
+    invariant every i, award in awards {
+      award.follows_wishes(ranked[i]) and award.refuses_truly(rules, ranked[i].claimant.kind)
+    }
+
     invariant every key, holder in pool.holders {
       start.holders.get(key) == holder or holder < rank and awards[holder].has(rules, key)
     }
@@ -348,7 +365,10 @@ fn Pool.replacement(
     }
   }
 
-  claim if succeeds { result.follows_wishes(rules, entry) }
+  claim if succeeds {
+    result.follows_wishes(entry) and result.refuses_truly(rules, entry.claimant.kind)
+  }
+
   claim if succeeds {
     every wish: Text {
       if result.was_denied(wish) {
@@ -431,14 +451,15 @@ fn Award.is_sound(self, rules: Rulebook, ranked: [Ranked], rank: Rank) -> Bool {
       and rules.fault(entry.claimant.kind, entry.claimant.name) == fault
 
   keeper < rank
+    and has_allowed_name(rules, entry)
     and contests(rules, ranked[keeper], entry)
     and loss.cause is :outranked(criterion)
     and criterion == ranked[keeper].strength.deciding_criterion(entry.strength)
 }
 
-// The alternatives are refused in order, each for its own fault if it has one, until one is given.
-// That one is only held if the player is absent.
-fn Award.follows_wishes(self, rules: Rulebook, entry: Ranked) -> Bool {
+// The alternatives are refused in order, until one is given. It's only held if the player is
+// absent.
+spec fn Award.follows_wishes(self, entry: Ranked) -> Bool {
   loss = @loss else return true
   wishes = entry.claimant.alternatives
   choice = wishes.get(loss.refused.size)
@@ -447,12 +468,20 @@ fn Award.follows_wishes(self, rules: Rulebook, entry: Ranked) -> Bool {
   loss.refused.size <= wishes.size
     and loss.is_temporary == not is_given
     and (if is_given { choice == @name and @held is none } else { choice == @held })
-    and every at, one in loss.refused {
-      one.alternative == wishes[at] and choice != one.alternative and match one.reason {
-        :not_allowed(fault) => rules.fault(entry.claimant.kind, one.alternative) == fault
-        :taken => rules.fault(entry.claimant.kind, one.alternative) is none
-      }
+    and every at in 0..loss.refused.size {
+      loss.refused[at].alternative == wishes[at] and choice != wishes[at]
     }
+}
+
+// An alternative is refused for its own fault, if it has one.
+fn Award.refuses_truly(self, rules: Rulebook, kind: Kind) -> Bool {
+  loss = @loss else return true
+  every at in 0..loss.refused.size {
+    match loss.refused[at].reason {
+      :not_allowed(fault) => rules.fault(kind, loss.refused[at].alternative) == fault
+      :taken => rules.fault(kind, loss.refused[at].alternative) is none
+    }
+  }
 }
 
 spec fn Award.has_keys(self, rules: Rulebook) -> Bool {

@@ -4,12 +4,13 @@ part promises
 
 import json { Json }
 import time { Date }
-import ./allocation { Award, Rank }
+import ./allocation { Award, Rank, Refused }
 import ./claimants { Claimant, Identity }
 import ./look_alikes { Key }
 import ./outcomes { Compensation, Hold, Outcome, Status }
 import ./ranking { Ranked, Standing }
 import ./rulebook { Formats, Rulebook }
+import ./wording
 
 pub data Merge {
   date: Date,
@@ -165,6 +166,7 @@ spec fn reports(
       and paid.free_renames == 1
       and paid.credits
         == policy.credits_per_loss + policy.credits_per_day_played * entry.strength.days_played
-      and one.explanation is not none
+      and one.explanation is some(text)
+      and text == wording.letter(one, outcomes.describe_cause(loss.cause), loss.refused)
   }
 }

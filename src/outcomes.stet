@@ -3,6 +3,7 @@ import time { Date }
 import ./allocation { Cause, Loss, Refusal }
 import ./claimants { Identity }
 import ./ranking { Criterion }
+import ./wording
 
 // An outcome holds nothing about any other claimant, so it can be shown to its player.
 pub data Outcome {
@@ -26,14 +27,23 @@ pub data Compensation { credits: Int, free_renames: Int }
 // Returns a message for the player, with a sentence on each line. It says which rule decided, but
 // not who won or by how much.
 pub fn Outcome.explain(self, loss: Loss) -> Text {
+  proved require (@status is :alternative) != loss.is_temporary
+  claim result == wording.letter(self, describe_cause(loss.cause), loss.refused)
+
   subject = "Your {@claimant.kind.name} {quoted(@old_name)} from {printable(@claimant.world)}"
   var lines: List<Text> = [
     "{subject} couldn't keep its name, because {describe_cause(loss.cause)}.",
   ]
-  for refused in loss.refused {
+  spec opening = wording.opening_line(self, describe_cause(loss.cause))
+  for done, refused in loss.refused {
+    invariant lines.size == done + 1 and lines[0] == opening
+    invariant every at in 1..lines.size { lines[at] == wording.refusal_line(loss.refused[at - 1]) }
+
     lines.push("Your alternative {quoted(refused.alternative)} {describe_refusal(refused.reason)}.")
   }
 
+  spec var so_far = [opening] + loss.refused.map(one => wording.refusal_line(one))
+  prove so_far == lines.map(line => line.bytes)
   lines.push(
     if loss.is_temporary {
       "It has the temporary name {quoted(@name)} until you choose another."
@@ -41,6 +51,7 @@ pub fn Outcome.explain(self, loss: Loss) -> Text {
       "It's now called {quoted(@name)}, one of your alternatives."
     }
   )
+  prove lines[lines.size - 1] == wording.name_line(self)
   if @held is some(hold) {
     lines.push("Since you were away, {quoted(hold.name)} is held for you through {hold.until}.")
   }
@@ -50,10 +61,12 @@ pub fn Outcome.explain(self, loss: Loss) -> Text {
     lines.push("You receive {paid.credits.with_noun("credit", "credits")} and {renames}.")
   }
 
+  prove wording.lines(self, describe_cause(loss.cause), loss.refused)
+    == lines.map(line => line.bytes)
   lines.join("\n")
 }
 
-fn describe_cause(cause: Cause) -> Text {
+internal fn describe_cause(cause: Cause) -> Text {
   match cause {
     :not_allowed(fault) => "that name {fault.message}"
     :outranked(criterion) => "another with the same name, or one like it, {advantage(criterion)}"
@@ -75,10 +88,16 @@ fn describe_refusal(refusal: Refusal) -> Str {
   }
 }
 
-fn quoted(name: Str) -> Text { "\"{printable(name)}\"" }
+fn quoted(name: Str) -> Text {
+  claim result == wording.quoted(name)
+
+  "\"{printable(name)}\""
+}
 
 // A name that wasn't allowed may hold anything, such as a line break or a terminal's commands.
 fn printable(text: Str) -> Text {
+  claim result == wording.shown(text)
+
   var shown = ""
   for character in text.chars {
     shown.push_char(if character.is_unsafe_to_print() { '\u{fffd}' } else { character })

@@ -252,6 +252,83 @@ pub proof fn every_loss_is_compensated(merge: Merge) {
   }
 }
 
+// An explanation has the words in wording.stet, and no others. Its reason is the name's own fault,
+// or else the rule that put the keeper ahead. So that rule is all that it tells of the keeper.
+pub proof fn an_explanation_says_just_this(merge: Merge) {
+  spec rules = merge.rulebook()
+  spec records = merge.records()
+  spec awards = merge.awards()
+  claim if settle(merge) returns settlement {
+    every i, one in settlement.outcomes {
+      if one.status is not :kept and rules.fault(one.claimant.kind, one.old_name) is some(fault) {
+        awards[i].loss is some(loss)
+          and one.explanation is some(text)
+          and text == wording.letter(one, "that name " + wording.fault_words(fault), loss.refused)
+      }
+    }
+  }
+
+  claim if settle(merge) returns settlement {
+    every i, one in settlement.outcomes {
+      if one.status is not :kept and had_allowed_name(one, rules) {
+        awards[i].loss is some(loss)
+          and one.explanation is some(text)
+          and awards[i].lost_to is some(keeper)
+          and keeper < i
+          and settlement.outcomes[keeper].status is :kept
+          and is_rival(settlement.outcomes[keeper], one, rules)
+          and text == wording.letter(
+            one,
+            "another with the same name, or one like it, "
+              + merge.deciding_rule(records[keeper], records[i], records),
+            loss.refused,
+          )
+      }
+    }
+  }
+}
+
+// An explanation lists just the alternatives that were passed over. Each is said to have the fault
+// that it has, or else to be taken, which `no_free_alternative_is_passed_over` shows to be true.
+pub proof fn refused_alternatives_are_listed_truly(merge: Merge) {
+  spec rules = merge.rulebook()
+  spec records = merge.records()
+  spec awards = merge.awards()
+  claim if settle(merge) returns settlement {
+    every i, one in settlement.outcomes {
+      if awards[i].loss is some(loss) {
+        every at, refused in loss.refused {
+          records[i].alternatives.get(at) == refused.alternative
+            and was_passed_over(at, records[i], one)
+            and is_true_refusal(refused, one, rules)
+        }
+      }
+    }
+  }
+
+  claim if settle(merge) returns settlement {
+    every i, one in settlement.outcomes {
+      every at in 0..records[i].alternatives.size {
+        if was_passed_over(at, records[i], one) {
+          awards[i].loss is some(loss) and at < loss.refused.size
+        }
+      }
+    }
+  }
+}
+
+// Whichever stronger claimant keeps my name, the words for the rule that decided are true of us.
+pub proof fn the_reason_is_true(merge: Merge) {
+  spec records = merge.records()
+  claim if settle(merge) returns _ {
+    every i, loser in records {
+      every j in 0..i {
+        wording.is_true(merge.deciding_rule(records[j], loser, records), records[j], loser, records)
+      }
+    }
+  }
+}
+
 // A merge is settled in the same way in any order, or else it's refused in every order. That's the
 // order of the claimants, their dates, the reserved names, the table's rows and each row's entries.
 pub proof fn order_of_input_is_ignored(a: Merge, b: Merge) {
@@ -338,6 +415,33 @@ fn Merge.ranked(self) -> List<Ranked> {
 
 // The studio's records, in the order of the outcomes.
 fn Merge.records(self) -> List<Claimant> { @ranked().map(entry => entry.claimant) }
+
+// The promises only use these to point to a loser's keeper and refused alternatives.
+fn Merge.awards(self) -> List<Award> { allocation.allocate(@rulebook(), @ranked()) }
+
+// The words for the first rule of the ranking that tells the two apart.
+spec fn Merge.deciding_rule(self, keeper: Claimant, loser: Claimant, all: [Claimant]) -> Str {
+  if @standing(keeper, all) != @standing(loser, all) {
+    if @standing(loser, all) is :absent {
+      "had the more recent activity, or its player did"
+    } else {
+      "had the more recent activity"
+    }
+  } else if ranking.days_on_record(keeper) != ranking.days_on_record(loser) {
+    "had been played on more days"
+  } else if keeper.created != loser.created {
+    "was created earlier"
+  } else {
+    "had an equal claim and won the tie-break"
+  }
+}
+
+fn is_true_refusal(refused: Refused, one: Outcome, rules: Rulebook) -> Bool {
+  match rules.fault(one.claimant.kind, refused.alternative) {
+    some(fault) => refused.reason == :not_allowed(fault)
+    none => refused.reason is :taken
+  }
+}
 
 // The lower place is the stronger claim.
 spec fn Merge.place(self, record: Claimant, all: [Claimant]) -> (Int, Int, Date, Listing) {
