@@ -4,12 +4,13 @@ part promises
 
 import json { Json }
 import time { Date }
+import unicode
 import ./allocation { Award, Rank, Refused }
 import ./claimants { Claimant, Identity }
 import ./look_alikes { Key }
 import ./outcomes { Compensation, Hold, Outcome, Status }
 import ./ranking { Ranked, Standing }
-import ./rulebook { Formats, Rulebook }
+import ./rulebook { Formats, Kind, Rulebook }
 import ./wording
 
 pub data Merge {

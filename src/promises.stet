@@ -46,6 +46,24 @@ pub proof fn every_name_is_allowed(merge: Merge) {
   }
 }
 
+// So a name has the length that the studio's policy asks for, and matches none that it reserved.
+pub proof fn an_allowed_name_fits_the_studios_rules(merge: Merge, kind: Kind, name: Text) {
+  spec format = if kind is :guild {
+    merge.policy.formats.guild
+  } else {
+    merge.policy.formats.character
+  }
+
+  claim if merge.rulebook() returns rules {
+    if rules.fault(kind, name) is none {
+      format.min_length <= name.char_count() <= format.max_length
+        and every reserved in merge.reserved {
+          rules.key(unicode.trim(reserved)) != rules.key(name)
+        }
+    }
+  }
+}
+
 // No two claimants have names that match, whether they're final or held.
 pub proof fn no_two_names_match(merge: Merge) {
   spec rules = merge.rulebook()

@@ -31,6 +31,14 @@ pub table Fault | message: Str {
 pub type Rulebook { formats: Formats, look_alikes: LookAlikes, reserved: Set<Key> }
 
 pub fn Rulebook.new(formats: Formats, look_alike_rows: [List<Text>], reserved: [Text]) -> Rulebook {
+  claim if succeeds {
+    result.format(:character) == formats.character and result.format(:guild) == formats.guild
+  }
+
+  claim if succeeds {
+    every name in reserved { result.reserves(result.key(unicode.trim(name))) }
+  }
+
   look_alikes = LookAlikes.new(look_alike_rows)
   reserved_keys = Set.of(reserved.map(name => look_alikes.key(unicode.trim(name))))
   Rulebook { formats, look_alikes, reserved: reserved_keys }
@@ -48,8 +56,19 @@ pub fn Rulebook.key(self, name: Str) -> Key { @look_alikes.key(name) }
 
 // Returns the reason that no character, or no guild, may have this name.
 pub fn Rulebook.fault(self, kind: Kind, name: Str) -> Fault? {
+  claim (result == :reserved) == @reserves(@key(name))
+  claim if result is none { @format(kind).has_room_for(name) }
+  claim if result == :too_short { name.char_count() < @format(kind).min_length }
+  claim if result == :too_long { name.char_count() > @format(kind).max_length }
+
   if @reserved.has(@key(name)) { return :reserved }
   @format(kind).fault(name)
+}
+
+pub spec fn Rulebook.reserves(self, key: Key) -> Bool { @reserved.has(key) }
+
+pub spec fn Format.has_room_for(self, name: Str) -> Bool {
+  @min_length <= name.char_count() <= @max_length
 }
 
 fn Format.fault(self, name: Str) -> Fault? {
