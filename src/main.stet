@@ -19,6 +19,13 @@ Options is cli.Cli { file as "FILE", player as "--player ID" }
 type Failure = refused(Text) | read_failed(Text) | write_failed(Text)
 
 fn run(options: Options) {
+  // With --player, nothing is printed but that player's explanations.
+  claim if succeeds and options.player is some(player) {
+    any merge.settle(_) returned settlement { io.printed() == own_explanations(settlement, player) }
+  }
+
+  claim if fails :refused(_) | :read_failed(_) { io.printed() == "" }
+
   request = read_merge(options.file)
   settlement = merge.settle(request) catch e { fail Failure.refused("{e}") }
   output = match options.player {
@@ -37,12 +44,22 @@ fn read_merge(file: cli.File?) -> Merge {
 }
 
 fn explanations_for(settlement: Settlement, player: Str) -> Text {
+  claim fails == every outcome in settlement.outcomes { outcome.player != player }
+  claim if succeeds { result == own_explanations(settlement, player) }
+
   own = settlement.outcomes.filter(outcome => outcome.player == player)
   if own.is_empty() {
     fail Failure.refused("{player} has no character or guild in this merge")
   }
 
   own.filter_map(outcome => outcome.explanation.map(text => "{text}\n")).join("\n")
+}
+
+spec fn own_explanations(settlement: Settlement, player: Str) -> [u8] {
+  settlement.outcomes
+    .filter(outcome => outcome.player == player)
+    .filter_map(outcome => if outcome.explanation is some(text) { text + "\n" } else { none })
+    .join("\n")
 }
 
 // Prints the message on standard error, with any control characters escaped, and returns the code.

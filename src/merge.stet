@@ -5,7 +5,7 @@ part promises
 import json { Json }
 import time { Date }
 import unicode
-import ./allocation { Award, Rank, Refused }
+import ./allocation { Award, NoNameLeft, Rank, Refused }
 import ./claimants { Claimant, Identity }
 import ./look_alikes { Key }
 import ./outcomes { Compensation, Hold, Outcome, Status }
@@ -52,6 +52,10 @@ pub fn Merge.rulebook(self) -> Rulebook {
 
 // Fails, with a message for the studio, if the merge's data can't be used as it is.
 pub fn settle(merge: Merge) -> Settlement {
+  // Only a sound merge is settled, and one is only refused if the temporary names run out.
+  claim if succeeds { merge.is_sound() }
+  claim if merge.is_sound() and fails { fails NoNameLeft }
+
   // These only hand the promises what they need.
   spec book = merge.rulebook()
   spec ordered = claimants.in_standard_order(merge.claimants)
@@ -68,6 +72,16 @@ pub fn settle(merge: Merge) -> Settlement {
 fn settle_in_order(ordered: [Claimant], rules: Rulebook, date: Date, policy: Policy) -> Settlement {
   spec entries = ranking.rank(ordered, date, policy.absent_after_days)
   spec given = allocation.allocate(rules, entries)
+  claim if fails {
+    date.plus_days(policy.hold_days) is none
+      or claimants.check_dates(ordered, date) fails
+      or fails NoNameLeft
+  }
+
+  claim if succeeds {
+    date.plus_days(policy.hold_days) is not none and claimants.check_dates(ordered, date) succeeds
+  }
+
   claim if succeeds {
     entries returns _
       and given returns _
@@ -134,6 +148,15 @@ fn conflicts(ranked: [Ranked], awards: [Award]) -> List<Conflict> {
     keeper = ranked[rank].claimant
     Conflict { name: keeper.name, keeper: keeper.identity(), losers: losers[rank] }
   })
+}
+
+spec fn Merge.is_sound(self) -> Bool {
+  @rulebook() succeeds
+    and @date.plus_days(@policy.hold_days) is not none
+    and @claimants.all_distinct(claimant => claimant.identity())
+    and every claimant in @claimants {
+      claimant.created <= @date and every day in claimant.played { day <= @date }
+    }
 }
 
 // The outcome says what the award does.
