@@ -1,10 +1,11 @@
-// Reads the reason that a player is given, as the studio would on an appeal: it takes the words of
-// the explanation, and looks them up in the merge's own records. None of this uses the ranking.
+// Reads what a player is told, as the studio would on an appeal: it takes the words of the
+// explanation, and looks them up in the merge's own records. None of this uses the ranking.
+import random
 import time { Date }
 import ./claimants { Claimant }
 import ./helpers { character, days_ago, merge_date }
-import ./merge { Merge }
-import ./outcomes { Outcome }
+import ./merge { Merge, Policy }
+import ./outcomes { Compensation, Outcome }
 import ./rulebook { Kind }
 
 type DaysAgo = Int where 0 <= it <= 7
@@ -26,7 +27,7 @@ fn merge_of(records: [Record], absent_after_days: DaysAgo) -> Merge {
     })
   }
 
-  policy = merge.Policy { absent_after_days: u32(absent_after_days) }
+  policy = Policy { absent_after_days: u32(absent_after_days) }
   Merge { date: merge_date(), claimants, policy }
 }
 
@@ -81,12 +82,21 @@ test "the reason for losing a contest is true of the records" (records: Records,
   }
 }
 
-test "the reason for losing a name that isn't allowed is true of that name" {
-  name = each("Admin", "B", "B".repeat(25), "Bob!", " Bob", "Bob ", "B  b", "--")
-  guild = Claimant { ..character("1", name), kind: :guild }
-  request = Merge { date: merge_date(), claimants: [guild], reserved: ["Admin"] }
-  expect match words_after("because that name ", merge.settle(request).outcomes[0]) {
-    "is reserved, or looks like a reserved name" => request.reserved.has(name)
+const faulty_names: List<Text> = [
+  "Admin",
+  "B",
+  "B".repeat(25),
+  "Bob!",
+  " Bob",
+  "Bob ",
+  "B  b",
+  "--",
+]
+
+// This is for a guild's name, and only has to be right for the names in this file.
+fn has_fault(words: Str, name: Str) -> Bool {
+  match words {
+    "is reserved, or looks like a reserved name" => name == "Admin"
     "is too short" => name.size < 2
     "is too long" => name.size > 24
     "has a character that names can't have" => name.contains("!")
@@ -94,6 +104,102 @@ test "the reason for losing a name that isn't allowed is true of that name" {
     "has no letter or digit" => not name.bytes.any(byte => byte.is_letter() or byte.is_digit())
     else => false
   }
+}
+
+test "the reason for losing a name that isn't allowed is true of that name" {
+  name = each(faulty_names)
+  guild = Claimant { ..character("1", name), kind: :guild }
+  request = Merge { date: merge_date(), claimants: [guild], reserved: ["Admin"] }
+  expect has_fault(words_after("because that name ", merge.settle(request).outcomes[0]), name)
+}
+
+// Says whether someone else had this name before the merge, or has it after, or has it held.
+fn is_taken(name: Str, lost: Outcome, all: [Outcome]) -> Bool {
+  all.any(
+    other => other.claimant != lost.claimant
+      and (other.old_name == name or other.name == name or other.held?.name == name)
+  )
+}
+
+fn is_away(loser: Claimant, request: Merge) -> Bool {
+  first_day = days_ago(request.policy.absent_after_days)
+  own = characters_of(loser.player, request.claimants) + [loser]
+  own.all(one => activity(one).all(day => day < first_day))
+}
+
+// Reads every sentence after the first. There mustn't be any that this doesn't know.
+fn check_other_sentences(lost: Outcome, request: Merge, all: [Outcome]) {
+  loser =
+    request.claimants.first_where(one => one.identity() == lost.claimant) else panic("a claimant")
+  explanation = lost.explanation else panic("a loser is told why")
+  var lines = explanation.lines()[1..].reversed(), wishes = loser.alternatives.reversed()
+
+  while lines.last()?.starts_with("Your alternative") == true {
+    wish = wishes.pop() else panic("they didn't ask for that many")
+    words = (lines.pop() else "").trim_prefix("Your alternative \"{wish}\" ").trim_suffix(".")
+    if words == "is taken, or looks like a name that is" {
+      expect is_taken(wish, lost, all)
+    } else {
+      expect has_fault(words, wish)
+    }
+  }
+
+  choice = wishes.pop()
+  if choice is some(name) and not is_away(loser, request) {
+    expect lines.pop() == "It's now called \"{name}\", one of your alternatives."
+    expect lost.name == name and lost.status == :alternative and lost.held is none
+  } else {
+    expect lines.pop() == "It has the temporary name \"{lost.name}\" until you choose another."
+    expect lost.status == :temporary and lost.held?.name == choice
+  }
+
+  if lost.held is some(hold) {
+    expect lines.pop()
+      == "Since you were away, \"{hold.name}\" is held for you through {hold.until}."
+    expect time.days_between(request.date, hold.until) == request.policy.hold_days
+  }
+
+  credits =
+    Int(request.policy.credits_per_loss) + Int(request.policy.credits_per_day_played) * days(loser)
+  unit = if credits == 1 { "credit" } else { "credits" }
+  expect lines == ["You receive {credits.with_commas()} {unit} and 1 free rename."]
+  expect lost.compensation == Compensation { credits, free_renames: 1 }
+}
+
+const wanted_names: List<Text> = ["bob", "tom", "rob", "sam", "rob", "sam", "kim"]
+
+test "what's said of alternatives, holds and credits is true" (
+  records: Records,
+  absence: DaysAgo,
+  hold_days: u16,
+  credits_per_loss: u32,
+  credits_per_day_played: u32,
+  seed: u32,
+) {
+  // Each record is there twice, so that there are always losers to compete for the alternatives.
+  var request = merge_of(records + records, absence), rng = random.new(seed)
+  request.reserved = ["Admin"]
+  request.policy = Policy { ..request.policy, hold_days, credits_per_loss, credits_per_day_played }
+  request.policy.formats.character = request.policy.formats.guild
+  for edit claimant in request.claimants {
+    for _ in 0..rng.below(4) {
+      names = if rng.chance(0.25) { faulty_names } else { wanted_names }
+      claimant.alternatives.push(names[rng.below(names.size)])
+    }
+  }
+
+  outcomes = merge.settle(request).outcomes
+  for lost in outcomes.filter(one => one.status is not :kept) {
+    check_other_sentences(lost, request, outcomes)
+  }
+}
+
+test "an alternative counts as taken if it looks like another's name that wasn't allowed" {
+  claimants = [character("1", "Admin", alternatives: ["Bob"]), character("2", "B@b")]
+  request = Merge { date: merge_date(), claimants, reserved: ["Admin"], look_alikes: [["o", "@"]] }
+  outcomes = merge.settle(request).outcomes
+  expect outcomes.map(one => one.name) == ["Player2", "Player3"]
+  expect outcomes[0].explanation?.contains(`"Bob" is taken, or looks like a name that is.`) == true
 }
 
 // Returns rivals for the name Bob: active or not, and stronger, weaker or equal in each other way.
