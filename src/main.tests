@@ -1,5 +1,7 @@
 // These tests run the real main on a simulated machine.
 import server/scenarios { CommandResult, run_command }
+import ./claimants { Claimant }
+import ./helpers { days_ago, merge_date }
 
 const example: Str = embed "../examples/two-worlds.json"
 
@@ -151,4 +153,76 @@ test "damaged input is settled or refused" (position: u16, new_byte: u8?) {
   request = json.decode_strict<Merge>(input) catch _ { return }
   settlement = merge.settle(request) catch _ { return }
   expect settlement.outcomes.size == request.claimants.size
+}
+
+// These ids are alike, so that a careless comparison would mix them up.
+table Player | id: Text {
+  ann        | "ann"
+  anna       | "anna"
+  capitals   | "ANN"
+  short      | "an"
+}
+
+type Name = bob | tom | rob | admin
+type Names = List<Name> where it.size <= 2
+type Months = Int where 0 <= it <= 5
+type History = List<Months> where it.size <= 2
+
+data Record { is_guild: Bool, player: Player, name: Name, played: History, alternatives: Names }
+
+type Records = List<Record> where it.size <= 6
+
+// A disguise changes all that it can of a record without changing the claim: its world, id and
+// player, the spelling of its names, and the days that it was played on.
+fn claimant_of(id: Int, record: Record, is_disguised: Bool) -> Claimant {
+  (mark, shift) = if is_disguised { ("secret", 1) } else { ("", 0) }
+  Claimant {
+    kind: if record.is_guild { :guild } else { :character },
+    world: "world{id.zero_pad(2)}{mark}",  // Padded, so that the mark changes no tie-break.
+    id: "{id}{mark}",
+    player: record.player.id + mark,
+    name: spelling(record.name, is_disguised),
+    created: days_ago(1000),
+    played: record.played.map(months => days_ago(months * 31 + shift)),
+    alternatives: record.alternatives.map(name => spelling(name, is_disguised)),
+  }
+}
+
+fn spelling(name: Name, is_disguised: Bool) -> Text {
+  if is_disguised { name.name.upper_ascii().replace("O", "0") } else { name.name }
+}
+
+fn merge_for_ann(records: [Record], are_others_disguised: Bool) -> Text {
+  var claimants = List<Claimant>()
+  for id, record in records {
+    claimants.push(claimant_of(id, record, are_others_disguised and record.player is not :ann))
+  }
+
+  json.encode(Merge {
+    date: merge_date(),
+    claimants,
+    reserved: ["Admin"],
+    look_alikes: [["o", "0"]],
+  })
+}
+
+test "--player prints the same, whoever the others are and whenever they played" (
+  others: Records,
+  own: Record,
+) with scenarios {
+  // Everyone has a rival, so that there's something to tell and something to hide.
+  records = others + [Record { ..own, player: :anna }, Record { ..own, player: :ann }] + others
+  input = merge_for_ann(records, are_others_disguised: false)
+  with_tool(() => {
+    outcomes = json.decode_strict<Settlement>(run_command("", input).stdout).outcomes
+    var told = List<Text>()
+    for outcome in outcomes {
+      if outcome.player == "ann" and outcome.explanation is some(text) { told.push(text) }
+    }
+
+    expected = CommandResult { stdout: told.join("\n\n") + "\n" }
+    expect run_command("--player ann", input) == expected
+    expect run_command("--player ann", merge_for_ann(records, are_others_disguised: true))
+      == expected
+  })
 }
