@@ -4,7 +4,7 @@
 import random
 import ./claimants { Claimant }
 import ./helpers { character, days_ago, merge_date }
-import ./merge { Merge, Settlement }
+import ./merge { Conflict, Merge, Settlement }
 import ./outcomes { Outcome }
 import ./rulebook { Format, Kind }
 
@@ -141,6 +141,24 @@ fn beaten(all: [Entrant], wishes: [List<Name>]) -> Int? {
   none
 }
 
+fn model_conflicts(all: [Entrant], claimants: [Claimant]) -> List<Conflict> {
+  ids = List.filled_by(all.size, id => id).sorted_by(id => score(all, id))
+  var conflicts = List<Conflict>()
+  for keeper in ids.filter(id => keeps_name(all, id)) {
+    name = all[keeper].name
+    losers = ids
+      .filter(
+        id => id != keeper and all[id].name.group == name.group and all[id].may_have(all[id].name)
+      )
+      .map(id => claimants[id].identity())
+    if not losers.is_empty() {
+      conflicts.push(Conflict { name: name.text, keeper: claimants[keeper].identity(), losers })
+    }
+  }
+
+  conflicts
+}
+
 fn model_key(name: Str) -> Text {
   name.lower_ascii().replace("0", "o").replace("@", "o").replace("m", "rn")
 }
@@ -180,6 +198,13 @@ fn check_against_model(all: [Entrant]) {
     expect keys.add(model_key(outcome.name))
     if outcome.held is some(hold) { expect keys.add(model_key(hold.name)) }
   }
+
+  wanted = all.flat_map(one => one.alternatives + [one.name]).map(name => model_key(name.text))
+  for outcome in settlement.outcomes.filter(one => one.status is :temporary) {
+    expect not wanted.has(model_key(outcome.name))
+  }
+
+  expect settlement.conflicts == model_conflicts(all, request.claimants)
 }
 
 fn reordered(request: Merge, edit rng: random.Rng) -> Merge {
