@@ -1,4 +1,5 @@
 import ./helpers { character, days_ago, merge_date }
+import ./rulebook { Format }
 
 fn merge_of(claimants: [Claimant]) -> Merge {
   Merge { date: merge_date(), claimants, reserved: ["Admin"], look_alikes: [["o", "0"]] }
@@ -83,4 +84,34 @@ test "any text at all can be a name, and ends as one that the game accepts" (nam
     expect 2 <= one.name.char_count() <= 16
     expect not one.name.chars.any(c => c.is_space() or c.is_unsafe_to_print())
   }
+}
+
+type MinLength = Int where 1 <= it <= 12
+type MaxLength = Int where 2 <= it <= 12
+
+data Lengths { min: MinLength, max: MaxLength, allows_digits: Bool }
+
+fn Lengths.format(self) -> Format {
+  Format {
+    min_length: min(@min, @max),
+    max_length: @max,
+    allows_digits: @allows_digits,
+    punctuation: " ",
+  }
+}
+
+// Two letters make hundreds of names, even with this table.
+test "a crowd finds temporary names in any format that allows two letters" (
+  for_characters: Lengths,
+  for_guilds: Lengths,
+) {
+  names: List<Text> = ["Al", "Bob", "B0b", "Red Fox", "Player", "Player2", "Admin", "Shadowwalker"]
+  crowd = List.filled_by(120, n => Claimant {
+    ..character("{n}", names[n % names.size]),
+    kind: Kind.all[n % 3 % 2],
+  })
+
+  look_alikes: List<List<Text>> = [["o", "0"], ["m", "rn"], ["b", "6"], ["z", "2"], ["d", "cl"]]
+  formats = Formats { character: for_characters.format(), guild: for_guilds.format() }
+  expect settle(Merge { ..merge_of(crowd), look_alikes, policy: Policy { formats } }) succeeds
 }

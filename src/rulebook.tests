@@ -39,3 +39,65 @@ test "a reserved name covers its look-alikes, but not longer names" {
   expect usual().fault(each(Kind.all), each("Admin", "ADM1N", "Adrnin", "root")) == :reserved
   expect usual().fault(:character, "Badminton") is none
 }
+
+// Each piece is one code point, and its class is written by hand.
+table Piece    | text: Text  | class: Class {
+  latin        | "a"         | :letter
+  capital      | "Z"         | :letter
+  accented     | "é"         | :letter
+  ideograph    | "\u{20000}" | :letter
+  accent       | "\u{301}"   | :accent
+  vowel_sign   | "\u{93f}"   | :accent
+  digit        | "7"         | :digit
+  arabic_digit | "\u{667}"   | :digit
+  space        | " "         | :sign
+  hyphen       | "-"         | :sign
+  dash         | "\u{2013}"  | :sign
+  filler       | "\u{3164}"  | :sign
+  selector     | "\u{fe0f}"  | :sign
+}
+
+type Class = letter | accent | digit | sign
+
+// The rules for a valid name in NOTES.md, if the format lists only a space and a hyphen.
+fn is_valid(name: [Piece], format: Format) -> Bool {
+  for at, piece in name {
+    is_allowed = match piece.class {
+      :letter => true
+      :accent => name[..at].last_where(earlier => earlier.class is not :accent)?.class == :letter
+      :digit => format.allows_digits
+      :sign => piece is :hyphen
+        or (piece is :space and 0 < at < name.size - 1 and name[at - 1] is not :space)
+    }
+
+    if not is_allowed { return false }
+  }
+
+  format.min_length <= name.size <= format.max_length
+    and name.any(piece => piece.class is :letter | :digit)
+}
+
+test "every short name is valid just if the rules say so" {
+  format = Format {
+    min_length: 2,
+    max_length: 4,
+    allows_digits: each(true, false),
+    punctuation: " -",
+  }
+
+  rules = Rulebook.new(Formats { guild: format }, [], [])
+  var names: List<List<Piece>> = [[]]
+  for _ in 0..4 {
+    names = names.flat_map(name => Piece.all.map(piece => name + [piece]))
+    for name in names {
+      text = name.map(piece => piece.text).join("")
+      expect (rules.fault(:guild, text) is none) == is_valid(name, format)
+    }
+  }
+}
+
+test "a name is reserved only if the whole of it matches a reserved one" (name: Text) {
+  if name.is_empty() or not name.is_ascii() { return }
+  expect usual().fault(each(Kind.all), each(name + "Admin", "Admin" + name, "Ad{name}min"))
+    != :reserved
+}
