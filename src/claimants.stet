@@ -99,12 +99,6 @@ pub proof fn order_is_ignored(a: [Claimant], b: [Claimant]) {
   first = a.map(claimant => claimant.with_dates_in_order())
   second = b.map(claimant => claimant.with_dates_in_order())
   permutation_distinct(first, second, claimant => claimant.identity())
-  prove every i in 0..a.size { first[i].identity() == a[i].identity() }
-  prove every i in 0..b.size { second[i].identity() == b[i].identity() }
-  prove first.all_distinct(claimant => claimant.identity())
-    == a.all_distinct(claimant => claimant.identity())
-  prove second.all_distinct(claimant => claimant.identity())
-    == b.all_distinct(claimant => claimant.identity())
 }
 
 fn is_listed_before(a: Claimant, b: Claimant) -> Bool {

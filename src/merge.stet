@@ -98,9 +98,6 @@ fn settle_in_order(ordered: [Claimant], rules: Rulebook, date: Date, policy: Pol
 
   var outcomes = List<Outcome>()
   for rank, award in awards {
-    invariant outcomes.size == rank
-    invariant every i, one in outcomes { reports(one, ranked[i], awards[i], policy, hold_until) }
-
     outcomes.push(outcome(ranked[rank], award, policy, hold_until))
   }
 

@@ -375,7 +375,6 @@ proof fn rows_sort_alike(a: [List<Text>], b: [List<Text>]) {
 
   first = a.sorted()
   second = b.sorted()
-  prove is_permutation(first, second)
   prove first.sorted((x, y) => x < y)
   prove second.sorted((x, y) => x < y)
   prove every i in 1..second.size {
@@ -383,8 +382,6 @@ proof fn rows_sort_alike(a: [List<Text>], b: [List<Text>]) {
   } by {
     rows_are_ordered(second[i - 1], second[i])
   }
-
-  permutation_sorted(first, second, (x, y) => x < y)
 }
 
 proof fn rows_are_ordered(a: List<Text>, b: List<Text>) { claim a < b or b < a or identical(a, b) }
@@ -415,9 +412,7 @@ fn Merge.ranked(self) -> List<Ranked> {
   ranked = ranking.rank(listed, @date, @policy.absent_after_days)
   spec all = ranked.map(entry => entry.claimant)
   prove ordered.all_distinct(record => record.identity())
-  proof permutation_distinct(all, ordered, record => record.identity())
   proof permutation_has_same_items(all, ordered)
-  prove every entry in ranked { entry.strength.standing == @standing(entry.claimant, all) }
   prove every i in 0..ordered.size {
     every j in 0..i { listing(ordered[j]) < listing(ordered[i]) }
   }

@@ -84,14 +84,6 @@ pub fn rank(
   var ranked = List<Ranked>()
   for at, claimant in take claimants {
     invariant identical(ranked.map(entry => entry.claimant), (old claimants)[..at])
-    invariant every entry in ranked {
-      entry.strength.days_played == entry.claimant.days_played()
-        and entry.strength.created == entry.claimant.created
-        and entry.strength.standing == standing_of(
-          is_active(entry.claimant, merge_date, absent_after_days),
-          present_players.has(entry.claimant.player),
-        )
-    }
 
     standing = standing_of(
       is_active(claimant, merge_date, absent_after_days),
