@@ -3,6 +3,8 @@
 // First, each name goes to the strongest of those who have it. Then those who lost take turns, the
 // strongest first, and each gets their first alternative that's still free. So nobody is displaced
 // once they have a name, and listing a popular alternative first costs a player nothing.
+part proofs/allocation
+
 import ./claimants { Claimant, Identity }
 import ./look_alikes { Key }
 import ./ranking { Criterion, Ranked }
@@ -177,68 +179,24 @@ pub fn allocate(rules: Rulebook, ranked: [Ranked]) -> List<Award> {
     prove award.is_sound(rules, ranked, rank)
     prove every j in 0..ranked.size { pool.former.has(old_key(rules, ranked[j])) }
 
+    // No earlier award has these keys, so writing them takes nothing from anyone.
+    prove every key: Key {
+      if award.has(rules, key) { pool.holders.get(key) is not some(holder) or holder == rank }
+    }
+
     pool.holders[rules.key(award.name)] = rank
     if award.held is some(held) { pool.holders[rules.key(held)] = rank }
+
+    // This step makes the proof quicker.
+    prove every key: Key {
+      if award.has(rules, key) { pool.holders.get(key) == rank }
+    }
+
     awards.push(award)
   }
 
   proof denials_have_a_cause(rules, ranked, awards, start, pool)
   awards
-}
-
-proof fn denials_have_a_cause(
-  rules: Rulebook,
-  ranked: [Ranked],
-  awards: [Award],
-  start: Pool,
-  end: Pool,
-) {
-  require awards.size == ranked.size
-  require every entry in ranked { old_key(rules, entry) returns _ }
-  require every key in start.former {
-    any entry in ranked { old_key(rules, entry) == key }
-  }
-
-  require every key, keeper in start.holders {
-    keeper < ranked.size
-      and has_allowed_name(rules, ranked[keeper])
-      and old_key(rules, ranked[keeper]) == key
-  }
-
-  require every key, holder in end.holders {
-    start.holders.get(key) == holder or holder < awards.size and awards[holder].has(rules, key)
-  }
-
-  require every i, award in awards {
-    every wish: Text {
-      if award.was_denied(wish) {
-        start.blocks(rules.key(wish), i, old_key(rules, ranked[i]))
-          or (end.holders.get(rules.key(wish)) is some(holder) and holder < i)
-      }
-    }
-  }
-
-  claim every i, award in awards {
-    every wish: Text {
-      if award.was_denied(wish) {
-        key = rules.key(wish)
-        (any j, owner in ranked { j != i and had_right_to(key, rules, owner, ranked[i]) })
-          or (any j in 0..i { awards[j].has(rules, key) })
-      }
-    }
-  }
-
-  prove every asker in ranked {
-    every key, keeper in start.holders { had_right_to(key, rules, ranked[keeper], asker) }
-  }
-
-  prove every i, asker in ranked {
-    every key in start.former {
-      if key != old_key(rules, asker) {
-        any j, owner in ranked { j != i and had_right_to(key, rules, owner, asker) }
-      }
-    }
-  }
 }
 
 // Starts with each allowed name in the hands of its strongest claimant.
@@ -437,8 +395,8 @@ fn Pool.is_unwanted(self, key: Key) -> Bool {
   not (@holders.has(key) or @former.has(key) or @requested.has(key))
 }
 
-// The functions below are the words that the claims use. They aren't spec functions, because a
-// claim only supposes that `key` returns when it's reached through ordinary code.
+// The functions below are the words that the claims use. Those that need `key` aren't spec
+// functions, because a claim only supposes that it returns when it's reached through ordinary code.
 
 // The names are allowed, and the old one is only lost if it's not allowed, or to a stronger
 // claimant. The cause is the name's own fault, or what put that claimant ahead.
@@ -484,13 +442,9 @@ fn Award.refuses_truly(self, rules: Rulebook, kind: Kind) -> Bool {
   }
 }
 
+// Working out the keys of its names does return.
 spec fn Award.has_keys(self, rules: Rulebook) -> Bool {
   rules.key(@name) returns _ and (@held is not some(held) or rules.key(held) returns _)
-}
-
-// Of a pool that's new: the key is someone else's from the start.
-spec fn Pool.blocks(self, key: Key, rank: Int, own_key: Key) -> Bool {
-  (@holders.get(key) is some(keeper) and keeper != rank) or (@former.has(key) and key != own_key)
 }
 
 // This alternative was refused as taken.

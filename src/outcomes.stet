@@ -42,8 +42,8 @@ pub fn Outcome.explain(self, loss: Loss) -> Text {
     lines.push("Your alternative {quoted(refused.alternative)} {describe_refusal(refused.reason)}.")
   }
 
-  spec var so_far = [opening] + loss.refused.map(one => wording.refusal_line(one))
-  prove so_far == lines.map(line => line.bytes)
+  prove [opening] + loss.refused.map(one => wording.refusal_line(one))
+    == lines.map(line => line.bytes)
   lines.push(
     if loss.is_temporary {
       "It has the temporary name {quoted(@name)} until you choose another."

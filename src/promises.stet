@@ -172,7 +172,8 @@ pub proof fn no_free_alternative_is_passed_over(merge: Merge) {
   }
 
   if settle(merge) returns settlement {
-    awards = allocation.allocate(rules, merge.ranked())
+    ranked = merge.ranked()
+    awards = allocation.allocate(rules, ranked)
     prove every i, one in settlement.outcomes {
       every at, wish in records[i].alternatives {
         if was_passed_over(at, records[i], one) {
@@ -191,7 +192,7 @@ pub proof fn no_free_alternative_is_passed_over(merge: Merge) {
       }
     }
 
-    prove every j, entry in merge.ranked() {
+    prove every j, entry in ranked {
       settlement.outcomes[j].old_name == entry.claimant.name
         and settlement.outcomes[j].claimant.kind == entry.claimant.kind
     }
@@ -202,7 +203,6 @@ pub proof fn no_free_alternative_is_passed_over(merge: Merge) {
       }
     }
 
-    ranked = merge.ranked()
     prove every i, one in settlement.outcomes {
       every wish: Text {
         if awards[i].was_denied(wish) {
@@ -386,7 +386,9 @@ proof fn rows_sort_alike(a: [List<Text>], b: [List<Text>]) {
 
 proof fn rows_are_ordered(a: List<Text>, b: List<Text>) { claim a < b or b < a or identical(a, b) }
 
-// For claims: the outcome's final name, or the one that's held for it, has this key.
+// The functions below are the words that the promises use.
+
+// The outcome's final name, or the one that's held for it, has this key.
 fn has_name(one: Outcome, rules: Rulebook, key: Key) -> Bool {
   rules.key(one.name) == key or (one.held is some(hold) and rules.key(hold.name) == key)
 }
