@@ -67,8 +67,12 @@ pub fn in_standard_order(claimants: [Claimant]) -> List<Claimant> {
 pub fn Claimant.with_dates_in_order(self) -> Claimant {
   claim is_permutation(result.played, @played)
   claim identical(result, Claimant { ..self, played: result.played })
+  claim result.played.sorted((a, b) => a.day_number() < b.day_number())
 
-  Claimant { ..self, played: @played.sorted() }
+  // Histories can be long. Most are in order already, and numbers sort much faster than dates.
+  var played = copy @played
+  if not played.is_sorted() { played.sort_by_int(day => day.day_number()) }
+  Claimant { ..self, played }
 }
 
 // The same claimants with the same dates, in any order. The order of alternatives does count.
@@ -85,7 +89,11 @@ pub proof fn order_of_dates_is_ignored(a: Claimant, b: Claimant) {
 
   claim identical(a.with_dates_in_order(), b.with_dates_in_order())
 
-  permutation_sorted(a.played.sorted(), b.played.sorted(), (x, y) => x < y)
+  permutation_sorted(
+    a.with_dates_in_order().played,
+    b.with_dates_in_order().played,
+    (x, y) => x.day_number() < y.day_number(),
+  )
 }
 
 pub proof fn order_is_ignored(a: [Claimant], b: [Claimant]) {
