@@ -20,14 +20,15 @@ None.
 - Claims are ranked, and losses are compensated, by the order and the amounts in README.md.
 - Rows of the look-alike table that share a letter are joined, whatever its case. So a row that pairs `I` with `l` also makes "Mail" match "Mall".
 - A row that pairs two plain letters also pairs their accented forms. Otherwise accents count, as do spaces and punctuation.
+- Case follows Unicode's rules for all languages, so the Turkish `ı` matches neither `I` nor `i` unless the table pairs them.
 - A table is refused if it has an empty entry, or if it needs two different runs of letters to match, as `m` with both `rn` and `nn` does, or a letter to match a run that has that letter.
 - A valid name has letters of any script, with their accents, and the digits and punctuation that its format allows. It has at least one letter or digit, and no space at an end or beside another. Its length counts code points.
 - A reserved name only blocks whole names that match it, and not longer ones that contain it.
 - Matching names contest each other even if they're from one world, or belong to one player. An invalid name contests nothing.
-- If a name is invalid, only its owner may take a valid spelling of it as an alternative.
+- If a name is invalid, only its owner may take a valid spelling of it as an alternative. Anyone else who asks for one is told that it "is taken, or looks like a name that is", even if nobody ends up with it. A held name counts as taken too.
 - The day that a claimant was created counts as activity when deciding who's absent, but not as a day played. A guild's activity doesn't make its leader present.
 - Worlds and ids are compared as text in a tie, so "10" comes before "9". If both are equal, a character comes before a guild.
 - A temporary name never matches a name that anyone had or asked for. It's the lost name with a suffix, which is letters if digits aren't allowed, and it starts with "Player" or "Guild" if the lost name wasn't allowed.
-- The whole merge is refused if a claimant is listed twice (the same kind, world and id), if a date is after the merge, or if names are so short that no temporary one is left.
+- The whole merge is refused if a claimant is listed twice (the same kind, world and id), if a date is after the merge, if a hold would end after the year 9999, or if names are so short that no temporary one is left.
 - If the loser ranks as absent and the keeper doesn't, the reason is that the keeper "had the more recent activity, or its player did", whether or not the keeper itself was played lately. A loser whose player is playing another character, and who loses to one that was played lately, is told only that it "had the more recent activity".
-- `--player` prints nothing for a player who lost nothing, and refuses one who isn't in the merge.
+- `--player` prints nothing for a player who lost nothing, and refuses one who isn't in the merge. A refusal goes to standard error and is for the studio, so it may name any claimant.

@@ -14,7 +14,7 @@ Since you were away, "Gale" is held for you through 2027-07-07.
 You receive 101 credits and 1 free rename.
 ```
 
-With no file, the command reads standard input. It exits with 1 if it refuses the input, 2 for a wrong option or a file that can't be read, and 3 if output was lost. A million claimants took 14 seconds and 2 GB.
+With no file, the command reads standard input. It exits with 1 if it refuses the input, 2 for a wrong option or a file that can't be read, and 3 if output was lost. A million claimants from test/large.sh took about 8 seconds and 2.7 GB.
 
 To use the library from a module in src/, build a `Merge` or read one from JSON, and call `settle`:
 
@@ -29,7 +29,7 @@ pub fn final_names(input: Str) -> List<Text> {
 ```
 
 ## How names are settled
-1. **Matching.** Names match if they differ only in case, width, invisible characters, how an accent was typed, or the studio's look-alikes. Characters and guilds share one pool.
+1. **Matching.** Names match if they differ only in case, width or style (as `ﬁ` and `𝐁` do), invisible characters, how an accent was typed, or the studio's look-alikes. Characters and guilds share one pool.
 2. **Ranking.** A claimant that was played lately comes first, then one whose player is playing another character, and then one whose player is absent. Among equals, more days played wins, then the older claimant, and then the first by world and id. Days count however long ago they were, so a player who comes back has their full claim.
 3. **Keeping.** Each name goes to its strongest claimant, even an absent one. Nobody keeps a name that's invalid or matches a reserved one.
 4. **Alternatives.** Those who lost take turns, the strongest first, and each gets their first alternative that's allowed and free. It's never free if it matches a name that only someone else had.
@@ -66,20 +66,30 @@ Set `formats` to the game's own rules, because a name that breaks them is replac
 `outcomes` has an entry for each claimant, with its `name` and a `status` of `kept`, `alternative` or `temporary`. A loser's also has `compensation`, `explanation` and perhaps `held`. `conflicts` lists each contested name's keeper and losers. A player may see their own outcomes, but the whole settlement is for the studio alone. After the merge, it's the game that has to keep held names free.
 
 ## What's proved, and what's tested
-These are proved for every merge that the library settles:
-- Every claimant has exactly one outcome, and its final name is valid and isn't reserved.
-- No two claimants have final or held names that match.
-- An allowed name that matches nobody else's is kept, and nobody gets a name that matches one which only someone else had.
-- A contested name stays with the allowed claimant that's ranked first. The ranking is in order of standing, days played and age.
-- Whoever doesn't keep their name gets at least the base credits, a free rename and an explanation.
-- The rule that's picked as the reason for a loss is true of the records. The name does have that fault, or its keeper was active later, was played on more days, is older, or ties on days and age. If the rule is that the loser is absent, it may be another character of the keeper's player that was active later.
-- Two settlements of the same claimants, listed in different orders, are the same.
+These are proved of what `settle` returns, for a merge of any size. [src/promises.stet](src/promises.stet) has the claims.
+- **Outcomes.** Every claimant has exactly one. They're in the order of the ranking above, worked out from the studio's dates, down to the tie-break.
+- **Allowed names.** Every final or held name is valid, has a length that the policy allows, and matches no reserved name. No two claimants have final or held names that match.
+- **Keeping.** A name is kept just if it's allowed and no stronger claimant had an allowed one that matches it, so an uncontested one is always kept. Nobody gets a name that matches one which only someone else had.
+- **Alternatives.** A loser only passes over an allowed alternative if someone else had a name like it, or a stronger claimant got one. A weaker claimant only ends with it if it was theirs already. Nobody is given an alternative that they didn't list, and it's held, for the policy's days, just if they're absent.
+- **Compensation.** Every loser gets exactly the policy's credits and one free rename, and a keeper gets nothing.
+- **Explanations.** Every loser gets one, with exactly the words in [src/wording.stet](src/wording.stet). It gives their own names, hold and credits, the alternatives that they passed over and why, and one reason. That's the name's own fault, or else the first rule of the ranking that put its keeper ahead, and the words for that rule are true of the records.
+- **Order.** Reordering the claimants, their dates, the reserved names, the table's rows or a row's entries gives the same settlement. If a merge is settled in one order, it's refused in none.
 
-The proofs use the code's own meaning of "match", "valid" and "reserved", and those are only tested. So are:
-- working out each claimant's standing, latest activity and days played, and breaking a full tie
-- who gets which alternative, whether it's held, and which rule is picked if several are true, all of which are compared with a separate model
-- that the order of the look-alike table, the reserved names and the dates changes nothing
-- that a sound merge is settled and not refused, which includes finding temporary names
-- the words of an explanation: that they're true of the records, name the rule that decided, and say nothing else about the keeper
-- the exact credits, and the list of conflicts
-- the command and its JSON
+Two more are proved in src/merge.stet and src/main.stet:
+- A merge is refused if a claimant is listed twice, a date is after the merge, a hold would end after 9999, or the table can't be used. Any other is only refused for a lack of temporary names.
+- With `--player`, standard output has just that player's explanations, or nothing if the input is refused.
+
+The proofs stop at calls that finish, so they don't rule out a panic, or running out of time or memory. They also take the code's word for which names match, which characters and spacing are valid, and which tables can be used.
+
+These are only tested:
+- **What matches.** That neither too little nor too much does is compared with a model on drawn tables, and tried on every character up to U+1FFFF.
+- **What's valid.** Characters and spacing are compared with a model on short names. The words for those faults are checked on examples, and so is a name that's only part of a reserved one, or contains one.
+- **Temporary names.** That one is found, how it's spelled, and that it's like no name that anyone asked for.
+- **Refusals.** Which tables are refused, and that a refusal has the same words in any order of input.
+- **The list of conflicts,** which is compared with a model.
+- **Privacy beyond the words.** `--player` prints the same when the others' worlds, ids, players, spellings and dates are changed without changing the ranking. A loser can still tell that an alternative is taken, and a suffix such as Storm4 hints at how many others lost that name.
+- **The command,** apart from the claim above: its JSON, its exit codes and a large merge.
+
+Whole merges are also compared with a separate model, and every sentence of their explanations is looked up in the records.
+
+The input's fields, such as an id that can't be empty, are checked at run time as the JSON is read.

@@ -37,7 +37,7 @@ test "a game can forbid digits" {
 
 test "a reserved name covers its look-alikes, but not longer names" {
   expect usual().fault(each(Kind.all), each("Admin", "ADM1N", "Adrnin", "root")) == :reserved
-  expect usual().fault(:character, "Badminton") is none
+  expect usual().fault(:character, each("Badminton", "Admi", "dmin")) is none
 }
 
 // Each piece is one code point, and its class is written by hand.
