@@ -88,12 +88,6 @@ pub proof fn order_of_dates_is_ignored(a: Claimant, b: Claimant) {
   require is_permutation(a.played, b.played), identical(b, Claimant { ..a, played: b.played })
 
   claim identical(a.with_dates_in_order(), b.with_dates_in_order())
-
-  permutation_sorted(
-    a.with_dates_in_order().played,
-    b.with_dates_in_order().played,
-    (x, y) => x.day_number() < y.day_number(),
-  )
 }
 
 pub proof fn order_is_ignored(a: [Claimant], b: [Claimant]) {

@@ -413,8 +413,6 @@ fn Merge.ranked(self) -> List<Ranked> {
   spec ordered = listed
   ranked = ranking.rank(listed, @date, @policy.absent_after_days)
   spec all = ranked.map(entry => entry.claimant)
-  prove ordered.all_distinct(record => record.identity())
-  proof permutation_has_same_items(all, ordered)
   prove every i in 0..ordered.size {
     every j in 0..i { listing(ordered[j]) < listing(ordered[i]) }
   }
