@@ -77,7 +77,7 @@ These are proved of what `settle` returns, for a merge of any size. [src/promise
 
 Two more are proved in src/merge.stet and src/main.stet:
 - A merge is refused if a claimant is listed twice, a date is after the merge, a hold would end after 9999, or the table can't be used. Any other is only refused for a lack of temporary names.
-- With `--player`, standard output has just that player's explanations, or nothing if the input is refused.
+- With `--player`, the command's `run` prints just that player's explanations on standard output, or nothing if the input is refused. That `main` adds nothing to it is only tested.
 
 The proofs stop at calls that finish, so they don't rule out a panic, or running out of time or memory. They also take the code's word for which names match, which characters and spacing are valid, and which tables can be used.
 
