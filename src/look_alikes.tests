@@ -34,6 +34,12 @@ test "a pair of letters also pairs their accented forms" {
   expect not matches([["é", "e"]], "Ana", "Aná")
 }
 
+test "rows that share an accented letter or a run are joined too" {
+  (cyrillic_e, cyrillic_ae) = ("\u{435}", "\u{4d5}")
+  expect matches([["é", "e"], ["é", cyrillic_e]], "Zoë", "Zo\u{451}")
+  expect matches([["æ", "ae"], [cyrillic_ae, "AE"]], "Cǣl", "C{cyrillic_ae}\u{304}l")
+}
+
 test "a table that can't be applied in full is refused" {
   expect LookAlikes.new([["a", each("", "\u{200b}")]]) fails :empty_entry
   expect LookAlikes.new([["m", "rn"], ["m", "nn"]]) fails :tangled("m", "rn")
