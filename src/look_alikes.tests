@@ -221,6 +221,40 @@ test "that holds for every table of one pair, and with rows that join it" {
   check_against_swaps([pair, [:m, :rn], [:l, :one]])
 }
 
+// Sorts names into those that match, or returns none if the table is refused. Each spelling is
+// tried with and without an accent, and before each other one.
+fn matching_names(table_rows: [List<Spelling>]) -> List<List<Text>>? {
+  rows = table_rows.map(row => row.map(spelling => spelling.text))
+  look_alikes = LookAlikes.new(rows) catch :tangled(_, _) { return none }
+  names = Spelling.all.flat_map(a => Spelling.all.map(b => word([a, b])) + [a.text + "\u{301}"])
+  names.group_by(name => look_alikes.key(name)).values()
+}
+
+// Writes each row as a chain of pairs, in which each shares a spelling with the next.
+fn in_pairs(rows: [List<Spelling>]) -> List<List<Spelling>> {
+  var pairs = List<List<Spelling>>()
+  for row in rows {
+    for at in 1..row.size { pairs.push([row[at - 1], row[at]]) }
+  }
+
+  pairs
+}
+
+type LongRow = List<Spelling> where it.size <= 5
+type LongRows = List<LongRow> where it.size <= 4
+
+test "a table means the same if its rows are cut into pairs" (rows: LongRows) {
+  expect matching_names(in_pairs(rows)) == matching_names(rows)
+}
+
+test "that holds for every row of three" {
+  (first, second) = (each(Spelling.all), each(Spelling.all))
+  for third in Spelling.all {
+    row: List<Spelling> = [first, second, third]
+    expect matching_names(in_pairs([row])) == matching_names([row])
+  }
+}
+
 test "a letter that the table doesn't have counts, wherever it is in a long name" (
   pairs: Pairs,
   before: List<Spelling>,
