@@ -18,7 +18,7 @@ None.
 - A returning player is protected in three ways: time away never lowers a claim once the player is back, an absent player keeps any uncontested name, and an absent player who loses has an alternative held for their return.
 - A reserved or invalid name is lost even if it's uncontested, and its owner is compensated. Nobody else gets it, or a look-alike of it.
 - Claims are ranked, and losses are compensated, by the order and the amounts in README.md.
-- Rows of the look-alike table that share a letter are joined, whatever its case. So a row that pairs `I` with `l` also makes "Mail" match "Mall".
+- Rows of the look-alike table that share a letter or a run are joined, whatever its case. So a row that pairs `I` with `l` also makes "Mail" match "Mall".
 - A row that pairs two plain letters also pairs their accented forms. Otherwise accents count, as do spaces and punctuation.
 - Case follows Unicode's rules for all languages, so the Turkish `ı` matches neither `I` nor `i` unless the table pairs them.
 - A table is refused if it has an empty entry, or if it needs two different runs of letters to match, as `m` with both `rn` and `nn` does, or a letter to match a run that has that letter.

@@ -1,5 +1,6 @@
 // Decides which names look alike. Each name is reduced to a key, and two names match if their keys
 // are equal.
+import graph
 import unicode
 
 // What a name is compared by. It's never shown to anyone.
@@ -32,13 +33,21 @@ pub fn LookAlikes.new(rows: [List<Text>]) -> LookAlikes {
   folded = rows.map(row => row.map(entry => fold(entry)).sorted()).sorted()
   if folded.any(row => row.any(entry => entry.is_empty())) { fail TableProblem.empty_entry }
 
-  characters = Swaps.new(folded.map(row => row.filter(entry => entry.char_count() == 1)))
+  // Rows are joined before their characters are picked out, since what they share may be longer.
+  characters = Swaps.new(joined(folded).map(row => row.filter(entry => entry.char_count() == 1)))
   letters = Swaps.new(folded.map(row => row.map(entry => characters.swap_characters(entry))))
   LookAlikes { characters, letters }
 }
 
 pub fn LookAlikes.key(self, name: Str) -> Key {
   @letters.swap_letters(@characters.swap_characters(fold(name)))
+}
+
+// Makes one row of those that share a spelling, directly or through other rows.
+fn joined(rows: [List<Text>]) -> List<List<Text>> {
+  links = rows.flat_map(row => row.flat_map(entry => [(row[0], entry), (entry, row[0])]))
+  spellings = Set.of(rows.flat_map(row => row)).keys()
+  graph.strongly_connected_components(spellings, links).map(row => row.sorted())
 }
 
 // Removes the differences that never count: case, width, invisible characters, and how an accent
