@@ -40,6 +40,17 @@ test "rows that share an accented letter or a run are joined too" {
   expect matches([["æ", "ae"], [cyrillic_ae, "AE"]], "Cǣl", "C{cyrillic_ae}\u{304}l")
 }
 
+test "a row applies to a Korean syllable that's beside a loose consonant or vowel" {
+  expect matches([["대", "머"]], "ㅋㅋ대장", "ㅋㅋ머장")
+  expect matches([["대", "머"]], "명대ㅠㅠ", "명머ㅠㅠ")
+  expect not matches([["대", "머"]], "댁", "먹")
+}
+
+test "a letter that looks like an accent doesn't become one" {
+  telugu_ring = "\u{c02}"
+  expect matches([["m", "rn"], ["ㅇ", telugu_ring]], "Mㅇna", "Rnㅇna")
+}
+
 test "a table that can't be applied in full is refused" {
   expect LookAlikes.new([["a", each("", "\u{200b}")]]) fails :empty_entry
   expect LookAlikes.new([["m", "rn"], ["m", "nn"]]) fails :tangled("m", "rn")
