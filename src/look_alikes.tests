@@ -172,6 +172,44 @@ test "every character matches its other cases and forms" {
   expect strays == "ı"
 }
 
+fn is_mark(character: Char) -> Bool { unicode.category(character).label.starts_with("M") }
+
+// Returns the letters and digits beside which the row's spellings don't match. It leaves out those
+// that Unicode makes an accent on a spelling, or composes with it, since that's another letter.
+fn letters_that_stop(row: List<Text>) -> Text {
+  look_alikes = LookAlikes.new([row])
+  var strays = ""
+  for character in all_characters().filter(one => unicode.is_letter(one) or unicode.is_digit(one)) {
+    other = unicode.nfkc("{character}")
+    if is_mark(other.char_list()[0]) { continue }
+
+    for names in [row.map(entry => "{character}{entry}"), row.map(entry => "{entry}{character}")] {
+      sizes = row.map(entry => entry.char_count() + other.char_count())
+      if names.map(name => unicode.nfkc(name).char_count()) != sizes { continue }
+      if look_alikes.key(names[0]) != look_alikes.key(names[1]) { strays.push_char(character) }
+    }
+  }
+
+  strays
+}
+
+test "a row applies beside every letter and digit of every script" {
+  row: List<Text> = each(["m", "rn"], ["é", "e"], ["대", "머"], ["댕", "멍"], ["ㅐ", "ㅏㅣ"])
+  expect letters_that_stop(row) == ""
+}
+
+test "pairing a letter with any accent leaves the other rows as they were" {
+  letter = each("o", "ㅇ", "口", "\u{20000}")
+  var strays = ""
+  for accent in all_characters().filter(one => is_mark(one) and is_distinct_character(one)) {
+    if not matches([["m", "rn"], [letter, "{accent}"]], "m{letter}", "rn{letter}") {
+      strays.push_char(accent)
+    }
+  }
+
+  expect strays == ""
+}
+
 // The model spells a name in lower-case ASCII, with ~ for an accent on the letter before it.
 fn model_spelling(text: Str) -> Text { text.lower_ascii().replace("ñ", "n~") }
 
