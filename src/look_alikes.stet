@@ -34,7 +34,7 @@ pub fn LookAlikes.new(rows: [List<Text>]) -> LookAlikes {
   if folded.any(row => row.any(entry => entry.is_empty())) { fail TableProblem.empty_entry }
 
   // Rows are joined before their characters are picked out, since what they share may be longer.
-  characters = Swaps.new(joined(folded).map(row => row.filter(entry => entry.char_count() == 1)))
+  characters = Swaps.new(joined(folded).map(row => characters_of(row)))
   letters = Swaps.new(folded.map(row => row.map(entry => characters.swap_characters(entry))))
   LookAlikes { characters, letters }
 }
@@ -47,7 +47,13 @@ pub fn LookAlikes.key(self, name: Str) -> Key {
 fn joined(rows: [List<Text>]) -> List<List<Text>> {
   links = rows.flat_map(row => row.flat_map(entry => [(row[0], entry), (entry, row[0])]))
   spellings = Set.of(rows.flat_map(row => row)).keys()
-  graph.strongly_connected_components(spellings, links).map(row => row.sorted())
+  graph.strongly_connected_components(spellings, links)
+}
+
+// Returns the entries that are one character. The first will stand for the rest, so accents go
+// last: a letter that became one would cling to the letter before it.
+fn characters_of(row: [Text]) -> List<Text> {
+  row.filter(entry => entry.char_count() == 1).sorted_by(entry => (entry.chars.all(is_mark), entry))
 }
 
 // Removes the differences that never count: case, width, invisible characters, and how an accent
@@ -63,6 +69,37 @@ fn fold(text: Str) -> Text {
   unicode.nfkd(unicode.fold_full(unicode.nfkd(visible)))
 }
 
+// Splits folded text into letters, each with its accents. A Korean syllable is one letter.
+//
+// Graphemes alone are too coarse: "ㅋㅋ대" is just one, and a row for 대 would pass it by.
+fn letters_in(text: Str) -> List<Str> {
+  var letters = List<Str>()
+  for grapheme in unicode.graphemes(text) {
+    var start = 0, latest: Char? = none
+    for (at, character) in unicode.char_indices(grapheme) {
+      if latest is some(before) and unicode.is_letter(before) and not is_mark(character) {
+        if unicode.compose_chars(before, character) is some(syllable) {
+          latest = syllable
+          continue
+        }
+
+        letters.push(grapheme[start..at])
+        start = at
+      }
+
+      latest = character
+    }
+
+    letters.push(grapheme[start..])
+  }
+
+  letters
+}
+
+fn is_mark(character: Char) -> Bool {
+  unicode.category(character) is :nonspacing_mark | :spacing_mark | :enclosing_mark
+}
+
 // Maps a letter, with its accents, to the letters that stand for it. No replacement has a letter
 // that is itself replaced, so one pass is enough.
 //
@@ -73,12 +110,12 @@ type Swaps { by_letter: Map<Text, Text> }
 fn Swaps.new(rows: [List<Text>]) -> Swaps {
   var pairs = List<(Text, Text)>()
   for row in rows {
-    shortest = row.min_by(entry => unicode.grapheme_count(entry)) else continue
+    shortest = row.min_by(entry => letters_in(entry).size) else continue
     for entry in row { pairs.push((shortest, entry)) }
   }
 
   // Short pairs go first, because a letter that has been spelled out can't be paired again.
-  pairs.sort_by(((_, entry)) => unicode.grapheme_count(entry))
+  pairs.sort_by(((_, entry)) => letters_in(entry).size)
 
   var swaps = Swaps { by_letter: Map() }
   for (first, second) in pairs { swaps.join(first, second) }
@@ -95,9 +132,9 @@ fn Swaps.new(rows: [List<Text>]) -> Swaps {
 fn Swaps.join(edit self, first: Str, second: Str) {
   a = @swap_letters(first)
   b = @swap_letters(second)
-  (letter, replacement) = if unicode.grapheme_count(b) == 1 { (b, a) } else { (a, b) }
-  if unicode.grapheme_count(letter) != 1 { return }
-  if unicode.graphemes(replacement).any(part => part == letter) { return }
+  (letter, replacement) = if letters_in(b).size == 1 { (b, a) } else { (a, b) }
+  if letters_in(letter).size != 1 { return }
+  if letters_in(replacement).any(part => part == letter) { return }
 
   only_this = Swaps { by_letter: Map.of_pairs([(letter, replacement)]) }
   for _, edit earlier in @by_letter {
@@ -109,7 +146,7 @@ fn Swaps.join(edit self, first: Str, second: Str) {
 
 fn Swaps.swap_letters(self, text: Str) -> Text {
   var swapped = ""
-  for letter in unicode.graphemes(text) { @add_swapped(letter, edit swapped) }
+  for letter in letters_in(text) { @add_swapped(letter, edit swapped) }
   swapped
 }
 

@@ -49,6 +49,7 @@ test "a row applies to a Korean syllable that's beside a loose consonant or vowe
 test "a letter that looks like an accent doesn't become one" {
   telugu_ring = "\u{c02}"
   expect matches([["m", "rn"], ["ㅇ", telugu_ring]], "Mㅇna", "Rnㅇna")
+  expect matches([["댕", telugu_ring]], "M댕na", "M{telugu_ring}na")
 }
 
 test "a table that can't be applied in full is refused" {
@@ -172,7 +173,7 @@ test "every character matches its other cases and forms" {
   expect strays == "ı"
 }
 
-fn is_mark(character: Char) -> Bool { unicode.category(character).label.starts_with("M") }
+fn has_mark_category(character: Char) -> Bool { unicode.category(character).label.starts_with("M") }
 
 // Returns the letters and digits beside which the row's spellings don't match. It leaves out those
 // that Unicode makes an accent on a spelling, or composes with it, since that's another letter.
@@ -181,7 +182,7 @@ fn letters_that_stop(row: List<Text>) -> Text {
   var strays = ""
   for character in all_characters().filter(one => unicode.is_letter(one) or unicode.is_digit(one)) {
     other = unicode.nfkc("{character}")
-    if is_mark(other.char_list()[0]) { continue }
+    if has_mark_category(other.char_list()[0]) { continue }
 
     for names in [row.map(entry => "{character}{entry}"), row.map(entry => "{entry}{character}")] {
       sizes = row.map(entry => entry.char_count() + other.char_count())
@@ -201,7 +202,8 @@ test "a row applies beside every letter and digit of every script" {
 test "pairing a letter with any accent leaves the other rows as they were" {
   letter = each("o", "ㅇ", "口", "\u{20000}")
   var strays = ""
-  for accent in all_characters().filter(one => is_mark(one) and is_distinct_character(one)) {
+  for accent in all_characters()
+      .filter(one => has_mark_category(one) and is_distinct_character(one)) {
     if not matches([["m", "rn"], [letter, "{accent}"]], "m{letter}", "rn{letter}") {
       strays.push_char(accent)
     }
