@@ -55,7 +55,7 @@ pub proof fn an_allowed_name_fits_the_studios_rules(merge: Merge, kind: Kind, na
   }
 
   claim if merge.rulebook() returns rules {
-    if rules.fault(kind, name) is none {
+    if rules.fault(kind, name) returns none {
       format.min_length <= name.char_count() <= format.max_length
         and every reserved in merge.reserved {
           rules.key(unicode.trim(reserved)) != rules.key(name)
