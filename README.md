@@ -68,7 +68,7 @@ Set `formats` to the game's own rules, because a name that breaks them is replac
 ## What's proved, and what's tested
 These are proved of what `settle` returns, for a merge of any size. [src/promises.stet](src/promises.stet) has the claims.
 - **Outcomes.** Every claimant has exactly one. They're in the order of the ranking above, worked out from the studio's dates, down to the tie-break.
-- **Allowed names.** Every final or held name is valid, has a length that the policy allows, and matches no reserved name. No two claimants have final or held names that match.
+- **Allowed names.** Every final or held name is valid, has a length that the policy allows, and matches no reserved name. A name is only called too short, too long or reserved if it is. No two claimants have final or held names that match.
 - **Keeping.** A name is kept just if it's allowed and no stronger claimant had an allowed one that matches it, so an uncontested one is always kept. Nobody gets a name that matches one which only someone else had.
 - **Alternatives.** A loser only passes over an allowed alternative if someone else had a name like it, or a stronger claimant got one. A weaker claimant only ends with it if it was theirs already. Nobody is given an alternative that they didn't list, and it's held, for the policy's days, just if they're absent.
 - **Compensation.** Every loser gets exactly the policy's credits and one free rename, and a keeper gets nothing.
@@ -83,7 +83,7 @@ The proofs stop at calls that finish, so they don't rule out a panic, or running
 
 These are only tested:
 - **What matches.** That neither too little nor too much does is compared with a model on drawn tables, and tried on every character up to U+1FFFF.
-- **What's valid.** Characters and spacing are compared with a model on short names. The words for those faults are checked on examples, and so is a name that's only part of a reserved one, or contains one.
+- **What's valid.** Characters and spacing are compared with a model on short names. The words for those faults are checked on examples.
 - **Temporary names.** That one is found, how it's spelled, and that it's like no name that anyone asked for.
 - **Refusals.** Which tables are refused, and that a refusal has the same words in any order of input.
 - **The list of conflicts,** which is compared with a model.

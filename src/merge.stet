@@ -10,7 +10,7 @@ import ./claimants { Claimant, Identity }
 import ./look_alikes { Key }
 import ./outcomes { Compensation, Hold, Outcome, Status }
 import ./ranking { Ranked, Standing }
-import ./rulebook { Formats, Kind, Rulebook }
+import ./rulebook { Format, Formats, Kind, Rulebook }
 import ./wording
 
 pub data Merge {

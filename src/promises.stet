@@ -48,18 +48,30 @@ pub proof fn every_name_is_allowed(merge: Merge) {
 
 // So a name has the length that the studio's policy asks for, and matches none that it reserved.
 pub proof fn an_allowed_name_fits_the_studios_rules(merge: Merge, kind: Kind, name: Text) {
-  spec format = if kind is :guild {
-    merge.policy.formats.guild
-  } else {
-    merge.policy.formats.character
-  }
-
+  spec format = merge.format(kind)
   claim if merge.rulebook() returns rules {
     if rules.fault(kind, name) returns none {
       format.min_length <= name.char_count() <= format.max_length
         and every reserved in merge.reserved {
           rules.key(unicode.trim(reserved)) != rules.key(name)
         }
+    }
+  }
+}
+
+// And a name is only called too short, too long or reserved if the studio's own rules say so.
+pub proof fn a_fault_is_true_of_the_studios_rules(merge: Merge, kind: Kind, name: Text) {
+  spec format = merge.format(kind)
+  claim if merge.rulebook() returns rules {
+    if rules.fault(kind, name) returns some(fault) {
+      match fault {
+        :too_short => name.char_count() < format.min_length
+        :too_long => name.char_count() > format.max_length
+        :reserved => any reserved in merge.reserved {
+          rules.key(unicode.trim(reserved)) == rules.key(name)
+        }
+        else => true
+      }
     }
   }
 }
@@ -391,6 +403,10 @@ proof fn rows_are_ordered(a: List<Text>, b: List<Text>) { claim a < b or b < a o
 // The outcome's final name, or the one that's held for it, has this key.
 fn has_name(one: Outcome, rules: Rulebook, key: Key) -> Bool {
   rules.key(one.name) == key or (one.held is some(hold) and rules.key(hold.name) == key)
+}
+
+spec fn Merge.format(self, kind: Kind) -> Format {
+  if kind is :guild { @policy.formats.guild } else { @policy.formats.character }
 }
 
 // The ranking that `settle` uses.

@@ -39,6 +39,14 @@ pub fn Rulebook.new(formats: Formats, look_alike_rows: [List<Text>], reserved: [
     every name in reserved { result.reserves(result.key(unicode.trim(name))) }
   }
 
+  claim if succeeds {
+    every key: Key {
+      if result.reserves(key) {
+        any name in reserved { result.key(unicode.trim(name)) == key }
+      }
+    }
+  }
+
   look_alikes = LookAlikes.new(look_alike_rows)
   reserved_keys = Set.of(reserved.map(name => look_alikes.key(unicode.trim(name))))
   Rulebook { formats, look_alikes, reserved: reserved_keys }
