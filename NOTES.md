@@ -1,7 +1,13 @@
 # Notes
 
 ## Open questions about the spec
-None.
+- **Should a row such as `["d", "cl"]` also apply when the letter has an accent?** It doesn't, so "Laďa" and "Lacľa" are both kept. Vowel signs count as accents, so `["ख", "रव"]` misses "खान" and "रवान", and many other Hindi names. The studio can list each form, as `["खा", "रवा"]`. The alternative is to put the accent on the run's last letter, which renames more players, and conflicts with a row such as `["ď", "d"]`.
+- **Should an alternative be called taken if nobody ends up with it?** It is, when it's like another's invalid old name, so an appeal would find no holder. Other words for just that case would reveal that someone had such a name. The alternative is one sentence for both, such as "isn't available".
+- **Should Turkish names match across case without a row?** "Kılıç" and "KILIÇ" are both kept, as are "İpek" and "ipek". The row `["i", "ı", "İ"]` matches them. Building it in would also make "sık" match "sik" in every game.
+- **Should a day played before the claimant was created be refused?** It's accepted, and counts toward the claim and the credits, so a placeholder such as 1970-01-01 can decide a contest. Refusing it would also refuse a transferred character whose `created` was reset.
+- **Is `--player` ever run for a player who sees standard error?** It's taken to be for the studio, so a refusal may name another claimant's world and id. The alternative is a refusal with no details.
+- **May a temporary name hint at how many others lost that name?** Suffixes count up by rank, so Storm4 does. The alternative is a scrambled suffix, which is longer and harder to read.
+- **Should other projects be able to add the library as a package?** Today only modules in src/ can import it, and `stet add` refuses it. A package needs a public module with a fixed interface, and the command would move out of src/main.stet.
 
 ## Rules that must always hold
 1. Nobody ends up with a name that matches mine, or looks like it.
@@ -18,11 +24,11 @@ None.
 - A returning player is protected in three ways: time away never lowers a claim once the player is back, an absent player keeps any uncontested name, and an absent player who loses has an alternative held for their return.
 - A reserved or invalid name is lost even if it's uncontested, and its owner is compensated. Nobody else gets it, or a look-alike of it.
 - Claims are ranked, and losses are compensated, by the order and the amounts in README.md.
-- Rows of the look-alike table that share a letter or a run are joined, whatever its case. So a row that pairs `I` with `l` also makes "Mail" match "Mall".
+- Rows of the look-alike table that share a letter or a run are joined, whatever its case. So a row that pairs `I` with `l` also makes "Mail" match "Mall". An entry also stands for its plain spelling, so `["B", "ß"]` makes "Bob" match "Boss", and `["f", "ſ"]` makes every f match s.
 - A row that pairs two plain letters also pairs their accented forms. Otherwise accents count, as do spaces and punctuation.
 - A modern Korean syllable is one letter, and so is each loose consonant or vowel, as in "ㅋㅋ". But loose ones that spell a syllable, as "ㄱㅏ" does, count as that syllable, and so do their look-alikes. A row of loose ones also reaches inside syllables, so with `["ㅇ", "o"]`, 애 and 에 become runs, and can't be paired.
 - Case follows Unicode's rules for all languages, so the Turkish `ı` matches neither `I` nor `i` unless the table pairs them.
-- A table is refused if it has an empty entry, or if it needs two different runs of letters to match, as `m` with both `rn` and `nn` does, or a letter to match a run that has that letter.
+- A table is refused if it has an empty entry, or if it needs two different runs of letters to match, as `m` with both `rn` and `nn` does, or a letter to match a run that has that letter. The refusal spells the two entries as the other rows leave them, such as "o1" for "ol".
 - A valid name has letters of any script, with their accents, and the digits and punctuation that its format allows. It has at least one letter or digit, and no space at an end or beside another. Its length counts code points.
 - A reserved name only blocks whole names that match it, and not longer ones that contain it.
 - Matching names contest each other even if they're from one world, or belong to one player. An invalid name contests nothing.

@@ -72,17 +72,17 @@ These are proved of what `settle` returns, for a merge of any size. [src/promise
 - **Keeping.** A name is kept just if it's allowed and no stronger claimant had an allowed one that matches it, so an uncontested one is always kept. Nobody gets a name that matches one which only someone else had.
 - **Alternatives.** A loser only passes over an allowed alternative if someone else had a name like it, or a stronger claimant got one. A weaker claimant only ends with it if it was theirs already. Nobody is given an alternative that they didn't list, and it's held, for the policy's days, just if they're absent.
 - **Compensation.** Every loser gets exactly the policy's credits and one free rename, and a keeper gets nothing.
-- **Explanations.** Every loser gets one, with exactly the words in [src/wording.stet](src/wording.stet). It gives their own names, hold and credits, the alternatives that they passed over and why, and one reason. That's the name's own fault, or else the first rule of the ranking that put its keeper ahead, and the words for that rule are true of the records.
+- **Explanations.** Every loser gets one, with exactly the words in [src/wording.stet](src/wording.stet). It gives their own names, hold and credits, the alternatives that they passed over and why, and one reason. That's the name's own fault, or else the first rule of the ranking that put its keeper ahead, and the words for that rule are true of the records. An alternative that's called taken may only be like another's invalid old name.
 - **Order.** Reordering the claimants, their dates, the reserved names, the table's rows or a row's entries gives the same settlement. If a merge is settled in one order, it's refused in none.
 
 Two more are proved in src/merge.stet and src/main.stet:
-- A merge is refused if a claimant is listed twice, a date is after the merge, a hold would end after 9999, or the table can't be used. Any other is only refused for a lack of temporary names.
+- A merge is refused if a claimant is listed twice, a date is after the merge, a hold would end after 9999, or the table can't be used. Any other refusal says that no temporary name is left. That none is left is only tested.
 - With `--player`, the command's `run` prints just that player's explanations on standard output, or nothing if the input is refused. That `main` adds nothing to it is only tested.
 
 The proofs stop at calls that finish, so they don't rule out a panic, or running out of time or memory. They also take the code's word for which names match, which characters and spacing are valid, and which tables can be used.
 
 These are only tested:
-- **What matches.** That neither too little nor too much does is compared with a model on drawn tables, and tried on every character up to U+1FFFF.
+- **What matches.** That neither too little nor too much does is compared with a model on drawn tables, and tried on every character up to U+1FFFF. Rows are tried beside each of those letters and digits, and drawn tables are compared with the same ones cut into pairs.
 - **What's valid.** Characters and spacing are compared with a model on short names. The words for those faults are checked on examples.
 - **Temporary names.** That one is found, how it's spelled, and that it's like no name that anyone asked for.
 - **Refusals.** Which tables are refused, and that a refusal has the same words in any order of input.

@@ -319,7 +319,8 @@ pub proof fn an_explanation_says_just_this(merge: Merge) {
 }
 
 // An explanation lists just the alternatives that were passed over. Each is said to have the fault
-// that it has, or else to be taken, which `no_free_alternative_is_passed_over` shows to be true.
+// that it has, or else to be taken. By `no_free_alternative_is_passed_over`, someone else then had
+// or got a name like it. If theirs was invalid, nobody may end up with it.
 pub proof fn refused_alternatives_are_listed_truly(merge: Merge) {
   spec rules = merge.rulebook()
   spec records = merge.records()
