@@ -44,6 +44,7 @@ proof fn denials_have_a_cause(
     }
   }
 
+  // These steps are for the reader: the two ways in which a name is someone else's from the start.
   prove every asker in ranked {
     every key, keeper in start.holders { had_right_to(key, rules, ranked[keeper], asker) }
   }
