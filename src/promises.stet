@@ -235,6 +235,17 @@ pub proof fn no_free_alternative_is_passed_over(merge: Merge) {
         }
       }
     }
+
+    // This step makes the proof quicker.
+    prove every i, one in settlement.outcomes {
+      every wish: Text {
+        if awards[i].was_denied(wish) {
+          key = rules.key(wish)
+          (any j, other in settlement.outcomes { j != i and had_right_to(key, other, one, rules) })
+            or (any j in 0..i { has_name(settlement.outcomes[j], rules, key) })
+        }
+      }
+    }
   }
 }
 
