@@ -127,6 +127,39 @@ test "activity isn't the reason if both players are absent" with scenarios {
   })
 }
 
+// A claimant that was played on the last `days` days before the merge.
+fn regular(world: Str, id: Str, player: Str, name: Str, days: Int) -> Claimant {
+  played = List.filled_by(days, day => days_ago(day + 1))
+  Claimant { world, id, player, name, created: days_ago(2564), played }
+}
+
+test "an alternative that nobody ends with isn't called taken" with scenarios {
+  guild = Claimant {
+    ..regular("south", "1", "cho", "Wolves", days: 1),
+    kind: :guild,
+    alternatives: ["Red Fox", "0wls", "Night Watch"],
+  }
+
+  claimants = [
+    regular("north", "1", "ann", "Red Fox", days: 1),
+    regular("north", "2", "ben", "Wolves", days: 2),
+    regular("north", "3", "dev", "Owls", days: 1),
+    guild,
+  ]
+
+  input = json.encode(Merge { date: merge_date(), claimants, look_alikes: [["o", "0"]] })
+  with_tool(() => {
+    expect run_command("--player cho", input).stdout == """
+      Your guild "Wolves" from south couldn't keep its name, because another with the same name, or one like it, had been played on more days.
+      Your alternative "Red Fox" isn't available, because it or a name like it is in use or set aside.
+      Your alternative "0wls" isn't available, because it or a name like it is in use or set aside.
+      It's now called "Night Watch", one of your alternatives.
+      You receive 101 credits and 1 free rename.
+
+      """
+  })
+}
+
 test "a mistake in the input is named, and nothing is printed" with scenarios {
   with_tool(() => {
     expect run_command("", input: "") == refusal("bad input: must be JSON, but is empty")
