@@ -113,12 +113,20 @@ test "the reason for losing a name that isn't allowed is true of that name" {
   expect has_fault(words_after("because that name ", merge.settle(request).outcomes[0]), name)
 }
 
-// Says whether someone else had this name before the merge, or has it after, or has it held.
-fn is_taken(name: Str, lost: Outcome, all: [Outcome]) -> Bool {
-  all.any(
-    other => other.claimant != lost.claimant
-      and (other.old_name == name or other.name == name or other.held?.name == name)
-  )
+// What support would expect to find, after the merge, of an alternative that was missed.
+fn is_true_of_alternative(words: Str, name: Str, lost: Outcome, all: [Outcome]) -> Bool {
+  if has_fault(words, name) { return true }
+
+  others = all.filter(other => other.claimant != lost.claimant)
+  is_in_use = others.any(other => other.name == name)
+  is_held = others.any(other => other.held?.name == name)
+  was_invalid = others.any(other => other.old_name == name.replace("a", "@") and name.has('a'))
+  match words {
+    "is taken, or looks like a name that is" => is_in_use or is_held
+    "isn't available, because it or a name like it is in use or set aside" =>
+      is_in_use or is_held or was_invalid
+    else => false
+  }
 }
 
 fn is_away(loser: Claimant, request: Merge) -> Bool {
@@ -137,11 +145,7 @@ fn check_other_sentences(lost: Outcome, request: Merge, all: [Outcome]) {
   while lines.last()?.starts_with("Your alternative") == true {
     wish = wishes.pop() else panic("they didn't ask for that many")
     words = (lines.pop() else "").trim_prefix("Your alternative \"{wish}\" ").trim_suffix(".")
-    if words == "is taken, or looks like a name that is" {
-      expect is_taken(wish, lost, all)
-    } else {
-      expect has_fault(words, wish)
-    }
+    expect is_true_of_alternative(words, wish, lost, all)
   }
 
   choice = wishes.pop()
@@ -179,6 +183,8 @@ test "what's said of alternatives, holds and credits is true" (
   // Each record is there twice, so that there are always losers to compete for the alternatives.
   var request = merge_of(records + records, absence), rng = random.new(seed)
   request.reserved = ["Admin"]
+  request.look_alikes = [["a", "@"]]
+  if rng.chance(0.5) { request.claimants.push(character("invalid", "s@m")) }
   request.policy = Policy { ..request.policy, hold_days, credits_per_loss, credits_per_day_played }
   request.policy.formats.character = request.policy.formats.guild
   for edit claimant in request.claimants {
@@ -200,6 +206,33 @@ test "an alternative counts as taken if it looks like another's name that wasn't
   outcomes = merge.settle(request).outcomes
   expect outcomes.map(one => one.name) == ["Player2", "Player3"]
   expect outcomes[0].explanation?.contains(`"Bob" is taken, or looks like a name that is.`) == true
+}
+
+// Each stands in the way of the alternative "Red Fox": it keeps that name, is given it, has it
+// held, loses it as invalid, or had an invalid spelling of it and asks for the valid one.
+fn obstacles(spelling: Str) -> List<Claimant> {
+  owner = Claimant { ..character("2", spelling, played: [400, 401]), kind: :guild }
+  held = Claimant { ..owner, name: "Admin", alternatives: [spelling] }
+  given = Claimant { ..held, played: [days_ago(0)] }
+  invalid = Claimant { ..owner, kind: :character }
+  mended = Claimant { ..held, name: "Red F@x" }
+  [owner, given, held, invalid, mended]
+}
+
+test "an explanation is the same, whatever stands in the way of an alternative" {
+  loser = Claimant { ..character("1", "Wolves", [400], ["Red Fox", "Owls"]), kind: :guild }
+  var told = Set<Text>()
+  for obstacle in obstacles("Red Fox") + obstacles("RED F0X") {
+    claimants = [loser, character("3", "Wolves"), obstacle]
+    look_alikes: List<List<Text>> = [["o", "0", "@"]]
+    request = Merge { date: merge_date(), claimants, reserved: ["Admin"], look_alikes }
+    outcomes = merge.settle(request).outcomes
+    lost = outcomes.first_where(one => one.player == "1") else panic("a claimant")
+    expect lost.held?.name == "Owls"
+    told.add(lost.explanation else panic("a loser is told why"))
+  }
+
+  expect told.size == 1
 }
 
 // Returns rivals for the name Bob: active or not, and stronger, weaker or equal in each other way.
