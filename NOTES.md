@@ -2,7 +2,6 @@
 
 ## Open questions about the spec
 - **Should a row such as `["d", "cl"]` also apply when the letter has an accent?** It doesn't, so "Laďa" and "Lacľa" are both kept. Vowel signs count as accents, so `["ख", "रव"]` misses "खान" and "रवान", and many other Hindi names. The studio can list each form, as `["खा", "रवा"]`. The alternative is to put the accent on the run's last letter, which renames more players, and conflicts with a row such as `["ď", "d"]`.
-- **Should an alternative be called taken if nobody ends up with it?** It is, when it's like another's invalid old name, so an appeal would find no holder. Other words for just that case would reveal that someone had such a name. The alternative is one sentence for both, such as "isn't available".
 - **Should Turkish names match across case without a row?** "Kılıç" and "KILIÇ" are both kept, as are "İpek" and "ipek". The row `["i", "ı", "İ"]` matches them. Building it in would also make "sık" match "sik" in every game.
 - **Should a day played before the claimant was created be refused?** It's accepted, and counts toward the claim and the credits, so a placeholder such as 1970-01-01 can decide a contest. Refusing it would also refuse a transferred character whose `created` was reset.
 - **Is `--player` ever run for a player who sees standard error?** It's taken to be for the studio, so a refusal may name another claimant's world and id. The alternative is a refusal with no details.
@@ -16,8 +15,9 @@
 4. The order of the input never changes the outcome. Only the order of my own alternatives counts.
 5. I never lose a name, or an alternative, to a weaker claim, unless it was theirs already.
 6. If I lose my name, I'm compensated and told why, and nobody is told who I am or when I played.
-7. The reason that I'm given for losing my name is true of the studio's records.
+7. Every sentence of my explanation is true of the studio's records.
 8. My explanation names the rule that decided, and tells me nothing else about the keeper.
+9. No sentence tells me whether an alternative that I missed is in use, held, or was someone's invalid name.
 
 ## Other rules
 - Characters and guilds share one pool of names, so a guild can lose its name to a character. A game with two pools can settle each in a run of its own.
@@ -32,7 +32,7 @@
 - A valid name has letters of any script, with their accents, and the digits and punctuation that its format allows. It has at least one letter or digit, and no space at an end or beside another. Its length counts code points.
 - A reserved name only blocks whole names that match it, and not longer ones that contain it.
 - Matching names contest each other even if they're from one world, or belong to one player. An invalid name contests nothing.
-- If a name is invalid, only its owner may take a valid spelling of it as an alternative. Anyone else who asks for one is told that it "is taken, or looks like a name that is", even if nobody ends up with it. A held name counts as taken too.
+- If a name is invalid, only its owner may take a valid spelling of it as an alternative. For anyone else it's set aside, even if nobody ends up with it. They're told that it "isn't available, because it or a name like it is in use or set aside", as they are of a name that's in use or held.
 - The day that a claimant was created counts as activity when deciding who's absent, but not as a day played. A guild's activity doesn't make its leader present.
 - Worlds and ids are compared as text in a tie, so "10" comes before "9". If both are equal, a character comes before a guild.
 - A temporary name never matches a name that anyone had or asked for. It's the lost name with a suffix, which is letters if digits aren't allowed, and it starts with "Player" or "Guild" if the lost name wasn't allowed.

@@ -8,7 +8,7 @@ A library, with a small command, that decides who keeps each character or guild 
 
 ```text
 Your character "STORM" from south couldn't keep its name, because another with the same name, or one like it, had the more recent activity, or its player did.
-Your alternative "Tempest" is taken, or looks like a name that is.
+Your alternative "Tempest" isn't available, because it or a name like it is in use or set aside.
 It has the temporary name "STORM2" until you choose another.
 Since you were away, "Gale" is held for you through 2027-07-07.
 You receive 101 credits and 1 free rename.
@@ -72,7 +72,7 @@ These are proved of what `settle` returns, for a merge of any size. [src/promise
 - **Keeping.** A name is kept just if it's allowed and no stronger claimant had an allowed one that matches it, so an uncontested one is always kept. Nobody gets a name that matches one which only someone else had.
 - **Alternatives.** A loser only passes over an allowed alternative if someone else had a name like it, or a stronger claimant got one. A weaker claimant only ends with it if it was theirs already. Nobody is given an alternative that they didn't list, and it's held, for the policy's days, just if they're absent.
 - **Compensation.** Every loser gets exactly the policy's credits and one free rename, and a keeper gets nothing.
-- **Explanations.** Every loser gets one, with exactly the words in [src/wording.stet](src/wording.stet). It gives their own names, hold and credits, the alternatives that they passed over and why, and one reason. That's the name's own fault, or else the first rule of the ranking that put its keeper ahead, and the words for that rule are true of the records. An alternative that's called taken may only be like another's invalid old name.
+- **Explanations.** Every loser gets one, with exactly the words in [src/wording.stet](src/wording.stet). It gives their own names, hold and credits, the alternatives that they passed over and why, and one reason. That's the name's own fault, or else the first rule of the ranking that put its keeper ahead, and the words for that rule are true of the records.
 - **Order.** Reordering the claimants, their dates, the reserved names, the table's rows or a row's entries gives the same settlement. If a merge is settled in one order, it's refused in none.
 
 Two more are proved in src/merge.stet and src/main.stet:
@@ -87,7 +87,7 @@ These are only tested:
 - **Temporary names.** That one is found, how it's spelled, and that it's like no name that anyone asked for.
 - **Refusals.** Which tables are refused, and that a refusal has the same words in any order of input.
 - **The list of conflicts,** which is compared with a model.
-- **Privacy beyond the words.** `--player` prints the same when the others' worlds, ids, players, spellings and dates are changed without changing the ranking. A loser can still tell that an alternative is taken, and a suffix such as Storm4 hints at how many others lost that name.
+- **Privacy beyond the words.** `--player` prints the same when the others' worlds, ids, players, spellings and dates are changed without changing the ranking. A loser can still tell that an alternative isn't available, and a suffix such as Storm4 hints at how many others lost that name.
 - **The command,** apart from the claim above: its JSON, its exit codes and a large merge.
 
 Whole merges are also compared with a separate model, and every sentence of their explanations is looked up in the records.

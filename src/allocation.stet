@@ -24,7 +24,10 @@ pub data Loss { cause: Cause, refused: List<Refused>, is_temporary: Bool }
 pub type Cause = outranked(Criterion) | not_allowed(Fault)
 
 pub data Refused { alternative: Text, reason: Refusal }
-pub type Refusal = taken | not_allowed(Fault)
+
+// `unavailable` doesn't tell a name that's in use from one that's held, or was someone's invalid
+// name, since the player mustn't learn which.
+pub type Refusal = unavailable | not_allowed(Fault)
 
 pub data NoNameLeft { claimant: Identity }
 
@@ -88,7 +91,7 @@ pub fn allocate(rules: Rulebook, ranked: [Ranked]) -> List<Award> {
     }
   }
 
-  // Each loser gets their first alternative that isn't refused, and one is only refused as taken if
+  // Each loser gets their first alternative that isn't refused, and one is only unavailable if
   // someone stands in the way.
   claim if succeeds {
     every i, award in result {
@@ -387,7 +390,7 @@ fn Pool.refusal(self, rules: Rulebook, claimant: Claimant, alternative: Str) -> 
   // If "B0b" has to go because digits aren't allowed, only its owner may become "Bob".
   key = rules.key(alternative)
   was_someone_elses = @former.has(key) and key != rules.key(claimant.name)
-  if @holders.has(key) or was_someone_elses { :taken } else { none }
+  if @holders.has(key) or was_someone_elses { :unavailable } else { none }
 }
 
 // A temporary name mustn't take an alternative from someone whose turn hasn't come yet.
@@ -437,7 +440,7 @@ fn Award.refuses_truly(self, rules: Rulebook, kind: Kind) -> Bool {
   every at in 0..loss.refused.size {
     match loss.refused[at].reason {
       :not_allowed(fault) => rules.fault(kind, loss.refused[at].alternative) == fault
-      :taken => rules.fault(kind, loss.refused[at].alternative) is none
+      :unavailable => rules.fault(kind, loss.refused[at].alternative) is none
     }
   }
 }
@@ -447,10 +450,10 @@ spec fn Award.has_keys(self, rules: Rulebook) -> Bool {
   rules.key(@name) returns _ and (@held is not some(held) or rules.key(held) returns _)
 }
 
-// This alternative was refused as taken.
+// This alternative was refused as unavailable.
 internal spec fn Award.was_denied(self, wish: Str) -> Bool {
   @loss is some(loss)
-    and any one in loss.refused { one.reason is :taken and one.alternative == wish }
+    and any one in loss.refused { one.reason is :unavailable and one.alternative == wish }
 }
 
 // The owner's old name has this key. If both it and the asker's were invalid, neither has the

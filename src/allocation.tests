@@ -38,7 +38,7 @@ test "each refused alternative has its reason" {
   expect awards([character("1", "Bob"), loser])[1].loss?.refused == [
     Refused { alternative: "admin", reason: :not_allowed(:reserved) },
     Refused { alternative: "X", reason: :not_allowed(:too_short) },
-    Refused { alternative: "B0b", reason: :taken },
+    Refused { alternative: "B0b", reason: :unavailable },
   ]
 }
 

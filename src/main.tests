@@ -95,7 +95,7 @@ test "a guild that's absent by the studio's policy is given the same reason" wit
     input = merge_json([anns_bob, anns_willow, guild], settings)
     expect run_command("--player dev", input).stdout == """
       Your guild "B0b" from south couldn't keep its name, because another with the same name, or one like it, had the more recent activity, or its player did.
-      Your alternative "Willow" is taken, or looks like a name that is.
+      Your alternative "Willow" isn't available, because it or a name like it is in use or set aside.
       It has the temporary name "B0b2" until you choose another.
       Since you were away, "Night Watch" is held for you through 2027-02-07.
       You receive 103 credits and 1 free rename.

@@ -83,7 +83,7 @@ table advantage(criterion: Criterion) -> Str {
 
 fn describe_refusal(refusal: Refusal) -> Str {
   match refusal {
-    :taken => "is taken, or looks like a name that is"
+    :unavailable => "isn't available, because it or a name like it is in use or set aside"
     :not_allowed(fault) => fault.message
   }
 }

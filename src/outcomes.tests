@@ -18,7 +18,7 @@ test "a loser is told what happened to each alternative, up to the one that they
   expect explanation(loser, [character("1", "BOB", age: 2000), character("3", "Ann")]) == """
     Your character "Bob" from north couldn't keep its name, because another with the same name, or one like it, was created earlier.
     Your alternative "admin" is reserved, or looks like a reserved name.
-    Your alternative "Ann" is taken, or looks like a name that is.
+    Your alternative "Ann" isn't available, because it or a name like it is in use or set aside.
     It's now called "Rob", one of your alternatives.
     You receive 101 credits and 1 free rename.
     """

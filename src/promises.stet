@@ -330,8 +330,7 @@ pub proof fn an_explanation_says_just_this(merge: Merge) {
 }
 
 // An explanation lists just the alternatives that were passed over. Each is said to have the fault
-// that it has, or else to be taken. By `no_free_alternative_is_passed_over`, someone else then had
-// or got a name like it. If theirs was invalid, nobody may end up with it.
+// that it has, or else to be unavailable.
 pub proof fn refused_alternatives_are_listed_truly(merge: Merge) {
   spec rules = merge.rulebook()
   spec records = merge.records()
@@ -480,7 +479,7 @@ spec fn Merge.deciding_rule(self, keeper: Claimant, loser: Claimant, all: [Claim
 fn is_true_refusal(refused: Refused, one: Outcome, rules: Rulebook) -> Bool {
   match rules.fault(one.claimant.kind, refused.alternative) {
     some(fault) => refused.reason == :not_allowed(fault)
-    none => refused.reason is :taken
+    none => refused.reason is :unavailable
   }
 }
 

@@ -121,12 +121,8 @@ fn is_true_of_alternative(words: Str, name: Str, lost: Outcome, all: [Outcome]) 
   is_in_use = others.any(other => other.name == name)
   is_held = others.any(other => other.held?.name == name)
   was_invalid = others.any(other => other.old_name == name.replace("a", "@") and name.has('a'))
-  match words {
-    "is taken, or looks like a name that is" => is_in_use or is_held
-    "isn't available, because it or a name like it is in use or set aside" =>
-      is_in_use or is_held or was_invalid
-    else => false
-  }
+  words == "isn't available, because it or a name like it is in use or set aside"
+    and (is_in_use or is_held or was_invalid)
 }
 
 fn is_away(loser: Claimant, request: Merge) -> Bool {
@@ -200,12 +196,14 @@ test "what's said of alternatives, holds and credits is true" (
   }
 }
 
-test "an alternative counts as taken if it looks like another's name that wasn't allowed" {
+test "an alternative is set aside if it looks like another's name that wasn't allowed" {
   claimants = [character("1", "Admin", alternatives: ["Bob"]), character("2", "B@b")]
   request = Merge { date: merge_date(), claimants, reserved: ["Admin"], look_alikes: [["o", "@"]] }
   outcomes = merge.settle(request).outcomes
   expect outcomes.map(one => one.name) == ["Player2", "Player3"]
-  expect outcomes[0].explanation?.contains(`"Bob" is taken, or looks like a name that is.`) == true
+  expect outcomes[0].explanation?.contains(
+    `"Bob" isn't available, because it or a name like it is in use or set aside.`
+  ) == true
 }
 
 // Each stands in the way of the alternative "Red Fox": it keeps that name, is given it, has it

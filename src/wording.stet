@@ -28,7 +28,7 @@ pub spec fn opening_line(one: Outcome, reason: [u8]) -> [u8] {
 
 pub spec fn refusal_line(refused: Refused) -> [u8] {
   words = match refused.reason {
-    :taken => "is taken, or looks like a name that is"
+    :unavailable => "isn't available, because it or a name like it is in use or set aside"
     :not_allowed(fault) => fault_words(fault)
   }
 
