@@ -2,6 +2,7 @@
 import server/scenarios { CommandResult, run_command }
 import ./claimants { Claimant }
 import ./helpers { days_ago, merge_date }
+import ./merge { Policy }
 
 const example: Str = embed "../examples/two-worlds.json"
 
@@ -157,6 +158,52 @@ test "an alternative that nobody ends with isn't called taken" with scenarios {
       You receive 101 credits and 1 free rename.
 
       """
+  })
+}
+
+// Ann has the stronger claim.
+fn two_players(
+  anns_name: Str,
+  chos_name: Str,
+  look_alikes: [List<Text>],
+  policy: Policy = Policy {},
+) -> Text {
+  claimants = [
+    regular("north", "1", "ann", anns_name, days: 2),
+    regular("south", "1", "cho", chos_name, days: 1),
+  ]
+
+  json.encode(Merge { date: merge_date(), claimants, look_alikes, policy })
+}
+
+fn lost_on_days(name: Str) -> CommandResult {
+  stdout = """
+    Your character "{name}" from south couldn't keep its name, because another with the same name, or one like it, had been played on more days.
+    It has the temporary name "{name}2" until you choose another.
+    You receive 101 credits and 1 free rename.
+
+    """
+  CommandResult { stdout }
+}
+
+test "a table is refused if an entry stands for ASCII that isn't listed with it" with scenarios {
+  with_tool(() => {
+    expect run_command("", input: two_players("Boss", "Bob", [["B", "ß"]])) == refusal(
+      `the look-alike table's entry "ß" has the plain spelling "ss", so its row would apply to `
+        + `that too: remove the entry, or add "ss" to its row`
+    )
+
+    expect run_command("", input: two_players("Sam", "Fam", [["f", "ſ"], ["s", "5"]])) == refusal(
+      `the look-alike table's entry "ſ" has the plain spelling "s", so its row would apply to `
+        + `that too: remove the entry, or add "s" to its row`
+    )
+  })
+}
+
+test "a studio that lists the plain spelling too gets what it asked for" with scenarios {
+  with_tool(() => {
+    input = two_players("Boss", "Bob", [["B", "ß"], ["ß", "ss"], ["a", "Ａ", "@"]])
+    expect run_command("--player cho", input) == lost_on_days("Bob")
   })
 }
 
