@@ -316,3 +316,109 @@ test "a letter that the table doesn't have counts, wherever it is in a long name
   middles = ["", "x", "xx", "y", "xy", "yx", "x y", "x-y", "ý", "ÿ", "\u{445}"]
   expect Set.of(middles.map(middle => look_alikes.key(start + middle + end))).size == middles.size
 }
+
+// The tests below are about entries that aren't ASCII, but whose plain spelling is.
+
+table Form     | text: Text  | plain: Text {
+  b            | "b"         | "b"
+  f            | "f"         | "f"
+  s            | "s"         | "s"
+  capital_s    | "S"         | "s"
+  ss           | "sS"        | "ss"
+  five         | "5"         | "5"
+  sharp_s      | "ß"         | "ss"
+  capital_ss   | "ẞ"         | "ss"
+  long_s       | "ſ"         | "s"
+  wide_b       | "Ｂ"        | "b"
+  invisible_f  | "f\u{200b}" | "f"
+  beta         | "β"         | "β"
+  capital_beta | "Β"         | "β"
+}
+
+type FormRow = List<Form> where it.size <= 3
+type FormRows = List<FormRow> where it.size <= 4
+
+fn Form.stands_for_ascii(self) -> Bool { @plain.is_ascii() and not @text.is_ascii() }
+
+// Sorts short ASCII names into those that match, or returns none if the table is refused.
+fn matching_ascii_names(rows: [List<Text>]) -> List<List<Text>>? {
+  look_alikes = LookAlikes.new(rows) catch _ { return none }
+  parts: List<Text> = ["", "b", "f", "s", "5", "ss"]
+  parts.flat_map(a => parts.map(b => a + b)).group_by(name => look_alikes.key(name)).values()
+}
+
+// ASCII names mustn't match for a reason that the studio can't see in its table. So it can't matter
+// to them if such an entry is replaced, in every row, by an ideograph that stands for nothing.
+fn check_nothing_is_implied(rows: [List<Form>]) {
+  groups = matching_ascii_names(rows.map(row => row.map(form => form.text))) else return
+  ideographs = "一二三四五六七八九十百千万".char_list()
+  masked = rows.map(row => row.map(form => if form.stands_for_ascii() {
+    "{ideographs[Int(form)]}"
+  } else {
+    form.text
+  }))
+
+  expect matching_ascii_names(masked) == groups
+}
+
+// Returns the entries of this one's row, and of every row that's linked to it.
+fn linked_to(start: Form, rows: [List<Form>]) -> Set<Form> {
+  var linked = Set.of([start])
+  for _ in rows {
+    for row in rows {
+      if row.any(form => linked.has(form)) { linked.extend(row) }
+    }
+  }
+
+  linked
+}
+
+fn check_refused_just_if_unlisted(rows: [List<Form>]) {
+  forms = rows.flat_map(row => row)
+  is_unlisted = forms.any(
+    form => form.stands_for_ascii()
+      and not linked_to(form, rows).any(other => other.text.lower_ascii() == form.plain)
+  )
+
+  problem = key_or_problem(rows.map(row => row.map(form => form.text)), "")
+  expect problem.contains("plain spelling") == is_unlisted
+}
+
+test "an entry's plain spelling never makes ASCII names match unasked" (rows: FormRows) {
+  check_nothing_is_implied(rows)
+}
+
+test "a table is refused for a plain spelling just if that isn't linked to its entry" (
+  rows: FormRows,
+) {
+  check_refused_just_if_unlisted(rows)
+}
+
+// Drawn tables seldom have a long chain of links.
+test "both hold for chains of three rows, whole or broken" {
+  (first, last) = (each(Form.all), each(Form.all))
+  for link in Form.all {
+    rows: List<List<Form>> = [[first, :beta], [link, :five], [:five, last]]
+    check_nothing_is_implied(rows)
+    check_refused_just_if_unlisted(rows)
+  }
+}
+
+test "every character that matches ASCII is refused, unless that's in its row" {
+  no_table = LookAlikes.new([])
+  var strays = "", count = 0
+  for character in all_characters().filter(one => Int(one) > 127) {
+    plain = no_table.key("{character}")
+    if plain.is_empty() { continue }
+
+    is_refused = key_or_problem([["口", "{character}"]], "") != ""
+    if is_refused != plain.is_ascii() { strays.push_char(character) }
+    if plain.is_ascii() {
+      count += 1
+      expect matches([["口", "{character}", plain.upper_ascii()]], "口", plain)
+    }
+  }
+
+  expect strays == ""
+  expect count > 1000  // So the wide and styled alphabets were tried.
+}
