@@ -24,7 +24,7 @@
 - A returning player is protected in three ways: time away never lowers a claim once the player is back, an absent player keeps any uncontested name, and an absent player who loses has an alternative held for their return.
 - A reserved or invalid name is lost even if it's uncontested, and its owner is compensated. Nobody else gets it, or a look-alike of it.
 - Claims are ranked, and losses are compensated, by the order and the amounts in README.md.
-- Rows of the look-alike table that share a letter or a run are joined, whatever its case. So a row that pairs `I` with `l` also makes "Mail" match "Mall". An entry also stands for its plain spelling, so `["B", "ß"]` makes "Bob" match "Boss", and `["f", "ſ"]` makes every f match s.
+- Rows of the look-alike table that share a letter or a run are joined, whatever its case. So a row that pairs `I` with `l` also makes "Mail" match "Mall". An entry also stands for its plain spelling. That needn't be listed if it isn't ASCII, so `["u", "µ"]`, with the micro sign, also makes u match the Greek μ and its capital.
 - A row that pairs two plain letters also pairs their accented forms. Otherwise accents count, as do spaces and punctuation.
 - A modern Korean syllable is one letter, and so is each loose consonant or vowel, as in "ㅋㅋ". But loose ones that spell a syllable, as "ㄱㅏ" does, count as that syllable, and so do their look-alikes. A row of loose ones also reaches inside syllables, so with `["ㅇ", "o"]`, 애 and 에 become runs, and can't be paired.
 - Case follows Unicode's rules for all languages, so the Turkish `ı` matches neither `I` nor `i` unless the table pairs them.

@@ -62,6 +62,18 @@ pub fn final_names(input: Str) -> List<Text> {
 
 Set `formats` to the game's own rules, because a name that breaks them is replaced. A format that you give needs both lengths, and allows no punctuation unless it lists some.
 
+### The look-alike table
+An entry's *plain spelling* is what's left once case, width, style and invisible characters are removed: ss for `ß`, s for `ſ` and a for `Ａ`. Names are compared by their plain spellings, so "Straße" matches "STRASSE" without any row.
+
+For the same reason, **a row can't tell `ß` from ss.** `["B", "ß"]` would stop "ßob" from posing as Bob, but would also make Bob match Boss. So a table is refused if an entry isn't all ASCII but its plain spelling is, unless you list that spelling too, in ASCII of any case. It has to be in the same row, or in one that's linked to it, directly or through others, by entries typed exactly alike.
+
+| Rows | Result |
+|-|-|
+| `["a", "Ａ", "@"]` | Accepted |
+| `["B", "ß"]` | Refused |
+| `["B", "ß"], ["ß", "ss"]` | Accepted, and Bob matches Boss |
+| `["f", "ſ"], ["s", "5"]` | Refused, since nothing links the rows |
+
 ## Output
 `outcomes` has an entry for each claimant, with its `name` and a `status` of `kept`, `alternative` or `temporary`. A loser's also has `compensation`, `explanation` and perhaps `held`. `conflicts` lists each contested name's keeper and losers. A player may see their own outcomes, but the whole settlement is for the studio alone. After the merge, it's the game that has to keep held names free.
 

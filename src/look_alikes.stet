@@ -14,12 +14,18 @@ pub type LookAlikes {
   letters: Swaps,
 }
 
-pub type TableProblem = empty_entry | tangled(first: Text, second: Text)
+pub type TableProblem =
+  | empty_entry
+  | unlisted_plain_spelling(entry: Text, plain: Text)
+  | tangled(first: Text, second: Text)
 
 TableProblem is Shown {
   fn text(self) -> Text {
     match self {
       :empty_entry => "the look-alike table has an entry that's empty or invisible"
+      :unlisted_plain_spelling(entry, plain) =>
+        "the look-alike table's entry \"{entry}\" has the plain spelling \"{plain}\", so its row "
+          + "would apply to that too: remove the entry, or add \"{plain}\" to its row"
       :tangled(first, second) =>
         "the look-alike table can't match \"{first}\" with \"{second}\": each row needs a single "
           + "letter, which may look like only one run of other letters"
@@ -32,6 +38,7 @@ TableProblem is Shown {
 pub fn LookAlikes.new(rows: [List<Text>]) -> LookAlikes {
   folded = rows.map(row => row.map(entry => fold(entry)).sorted()).sorted()
   if folded.any(row => row.any(entry => entry.is_empty())) { fail TableProblem.empty_entry }
+  check_plain_spellings(rows)
 
   // Rows are joined before their characters are picked out, since what they share may be longer.
   characters = Swaps.new(joined(folded).map(row => characters_of(row)))
@@ -41,6 +48,20 @@ pub fn LookAlikes.new(rows: [List<Text>]) -> LookAlikes {
 
 pub fn LookAlikes.key(self, name: Str) -> Key {
   @letters.swap_letters(@characters.swap_characters(fold(name)))
+}
+
+// A row applies to its entries' plain spellings, so ["B", "ß"] would make Bob match Boss. Where
+// that spelling is ASCII, the studio has to show that it means this, by listing it too.
+fn check_plain_spellings(rows: [List<Text>]) {
+  var unlisted = List<Text>()
+  for row in joined(rows) {
+    listed = Set.of(row.filter(entry => entry.is_ascii()).map(entry => fold(entry)))
+    unlisted.append(row.filter(entry => fold(entry).is_ascii() and not listed.has(fold(entry))))
+  }
+
+  if unlisted.min() is some(entry) {
+    fail TableProblem.unlisted_plain_spelling(entry, fold(entry))
+  }
 }
 
 // Makes one row of those that share a spelling, directly or through other rows.
@@ -56,8 +77,8 @@ fn characters_of(row: [Text]) -> List<Text> {
   row.filter(entry => entry.char_count() == 1).sorted_by(entry => (entry.chars.all(is_mark), entry))
 }
 
-// Removes the differences that never count: case, width, invisible characters, and how an accent
-// was typed.
+// Returns the plain spelling, without the differences that never count: case, width, style,
+// invisible characters, and how an accent was typed.
 fn fold(text: Str) -> Text {
   if text.is_ascii() { return text.lower_ascii() }
 
