@@ -207,6 +207,17 @@ test "a studio that lists the plain spelling too gets what it asked for" with sc
   })
 }
 
+test "a tangled table's entries are named as the studio typed them" with scenarios {
+  entry = each("ol", "OL", "ól")
+  with_tool(() => {
+    expect run_command("", input: two_players("Ann", "Bob", [["l", "1"], ["d", "cl", entry]]))
+      == refusal(
+        "the look-alike table can't match \"d\" with \"{entry}\": each row needs a single letter, "
+          + "which may look like only one run of other letters"
+      )
+  })
+}
+
 test "a mistake in the input is named, and nothing is printed" with scenarios {
   with_tool(() => {
     expect run_command("", input: "") == refusal("bad input: must be JSON, but is empty")
