@@ -1,3 +1,5 @@
+import random
+
 fn matches(rows: [List<Text>], a: Str, b: Str) -> Bool {
   look_alikes = LookAlikes.new(rows)
   look_alikes.key(a) == look_alikes.key(b)
@@ -421,4 +423,53 @@ test "every character that matches ASCII is refused, unless that's in its row" {
 
   expect strays == ""
   expect count > 1000  // So the wide and styled alphabets were tried.
+}
+
+// Most of these are respelled on the way: by their case, their width, an accent, an invisible
+// character or another row.
+const typed_entries: List<Text> = [
+  "l",
+  "L",
+  "1",
+  "d",
+  "D",
+  "cl",
+  "CL",
+  "ol",
+  "Ol",
+  "O1",
+  "ｏｌ",
+  "É",
+  "ÉL",
+  "e\u{301}\u{200b}l",
+  "ß",
+  "SS",
+  "ㅇ",
+  "애",
+  "에",
+]
+
+type Picks = List<u8> where it.size <= 4
+type PickedRows = List<Picks> where it.size <= 5
+
+test "a refusal names entries of the table, and the same ones in any order" (
+  picked: PickedRows,
+  seed: u32,
+) {
+  rows = picked.map(row => row.map(pick => typed_entries[Int(pick) % typed_entries.size]))
+  var shuffled = copy rows, rng = random.new(seed)
+  rng.shuffle(edit shuffled)
+  for edit row in shuffled { rng.shuffle(edit row) }
+  expect key_or_problem(shuffled, "") == key_or_problem(rows, "")
+
+  _ = LookAlikes.new(rows) catch problem {
+    named: List<Text> = match problem {
+      :empty_entry => panic("none is empty")
+      :unlisted_plain_spelling(entry, _) => [entry]
+      :tangled(first, second) => [first, second]
+    }
+
+    expect rows.any(row => named.all(entry => row.has(entry)))
+    expect named.all(entry => "{problem}".contains("\"{entry}\""))
+  }
 }
