@@ -14,6 +14,7 @@ pub type LookAlikes {
   letters: Swaps,
 }
 
+// Entries are given as the studio typed them.
 pub type TableProblem =
   | empty_entry
   | unlisted_plain_spelling(entry: Text, plain: Text)
@@ -36,18 +37,30 @@ TableProblem is Shown {
 // Each row lists spellings that look alike. Rows that share a spelling are joined, and the order of
 // the rows and of their entries doesn't matter.
 pub fn LookAlikes.new(rows: [List<Text>]) -> LookAlikes {
-  folded = rows.map(row => row.map(entry => fold(entry)).sorted()).sorted()
+  ordered = in_standard_order(rows)
+  folded = ordered.map(row => row.map(entry => fold(entry)))
   if folded.any(row => row.any(entry => entry.is_empty())) { fail TableProblem.empty_entry }
-  check_plain_spellings(rows)
+  check_plain_spellings(ordered)
 
   // Rows are joined before their characters are picked out, since what they share may be longer.
-  characters = Swaps.new(joined(folded).map(row => characters_of(row)))
-  letters = Swaps.new(folded.map(row => row.map(entry => characters.swap_characters(entry))))
+  characters = Swaps.of_characters(joined(folded).map(row => characters_of(row)))
+  letters = Swaps.new(ordered.map(row => row.map(typed => {
+    Entry { typed, spelling: characters.swap_characters(fold(typed)) }
+  })))
+
   LookAlikes { characters, letters }
 }
 
 pub fn LookAlikes.key(self, name: Str) -> Key {
   @letters.swap_letters(@characters.swap_characters(fold(name)))
+}
+
+// Sorts the entries, and then the rows, by their plain spellings. How they were typed only breaks a
+// tie, so it can choose the entry that a refusal names, but not what matches.
+fn in_standard_order(rows: [List<Text>]) -> List<List<Text>> {
+  rows
+    .map(row => row.sorted_by(entry => (fold(entry), entry)))
+    .sorted_by(row => (row.map(entry => fold(entry)), row))
 }
 
 // A row applies to its entries' plain spellings, so ["B", "ß"] would make Bob match Boss. Where
@@ -128,21 +141,34 @@ fn is_mark(character: Char) -> Bool {
 // "vvv" has to match both "wv" and "vw".
 type Swaps { by_letter: Map<Text, Text> }
 
-fn Swaps.new(rows: [List<Text>]) -> Swaps {
-  var pairs = List<(Text, Text)>()
+// `spelling` is what's left of an entry once it's folded and its characters are swapped.
+type Entry { typed: Text, spelling: Text }
+
+// The first character of each row stands for the rest. No two rows may share one.
+fn Swaps.of_characters(rows: [List<Text>]) -> Swaps {
+  var swaps = Swaps { by_letter: Map() }
   for row in rows {
-    shortest = row.min_by(entry => letters_in(entry).size) else continue
+    for at in 1..row.size { swaps.by_letter[row[at]] = row[0] }
+  }
+
+  swaps
+}
+
+fn Swaps.new(rows: [List<Entry>]) -> Swaps {
+  var pairs = List<(Entry, Entry)>()
+  for row in rows {
+    shortest = row.min_by(entry => letters_in(entry.spelling).size) else continue
     for entry in row { pairs.push((shortest, entry)) }
   }
 
   // Short pairs go first, because a letter that has been spelled out can't be paired again.
-  pairs.sort_by(((_, entry)) => letters_in(entry).size)
+  pairs.sort_by(((_, entry)) => letters_in(entry.spelling).size)
 
   var swaps = Swaps { by_letter: Map() }
-  for (first, second) in pairs { swaps.join(first, second) }
+  for (first, second) in pairs { swaps.join(first.spelling, second.spelling) }
   for (first, second) in pairs {
-    if swaps.swap_letters(first) != swaps.swap_letters(second) {
-      fail TableProblem.tangled(first, second)
+    if swaps.swap_letters(first.spelling) != swaps.swap_letters(second.spelling) {
+      fail TableProblem.tangled(first.typed, second.typed)
     }
   }
 
