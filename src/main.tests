@@ -3,6 +3,7 @@ import server/scenarios { CommandResult, run_command }
 import ./claimants { Claimant }
 import ./helpers { days_ago, merge_date }
 import ./merge { Policy }
+import ./rulebook { Format, Formats }
 
 const example: Str = embed "../examples/two-worlds.json"
 
@@ -215,6 +216,16 @@ test "a tangled table's entries are named as the studio typed them" with scenari
         "the look-alike table can't match \"d\" with \"{entry}\": each row needs a single letter, "
           + "which may look like only one run of other letters"
       )
+  })
+}
+
+test "a min_length above 255 is refused" with scenarios {
+  length = 256
+  format = Format { min_length: length, max_length: length }
+  with_tool(() => {
+    policy = Policy { formats: Formats { character: format } }
+    expect run_command("", input: two_players("Ann", "Bob", [], policy))
+      == refusal("policy.formats.character.min_length can't be above 255")
   })
 }
 
