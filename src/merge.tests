@@ -115,3 +115,25 @@ test "a crowd finds temporary names in any format that allows two letters" (
   formats = Formats { character: for_characters.format(), guild: for_guilds.format() }
   expect settle(Merge { ..merge_of(crowd), look_alikes, policy: Policy { formats } }) succeeds
 }
+
+type LongMinimum = Int where 200 <= it <= 300
+
+test "whatever the lengths, a merge is refused or its temporary names are of a modest size" (
+  for_characters: LongMinimum,
+  for_guilds: LongMinimum,
+  room: u64,
+) {
+  max_length = 300 + Int(room / 4)
+  formats = Formats {
+    character: Format { min_length: for_characters, max_length },
+    guild: Format { min_length: for_guilds, max_length },
+  }
+
+  crowd = Kind.all.map(kind => Claimant { ..character("1"), kind })
+  settlement = settle(Merge { ..merge_of(crowd), policy: Policy { formats } }) catch problem {
+    expect max(for_characters, for_guilds) > 255 and "{problem}".contains("min_length")
+    return
+  }
+
+  expect settlement.outcomes.all(one => one.name.size <= 255)
+}

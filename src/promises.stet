@@ -76,6 +76,11 @@ pub proof fn a_fault_is_true_of_the_studios_rules(merge: Merge, kind: Kind, name
   }
 }
 
+// Temporary names are padded to min_length, so no merge is settled with one above 255.
+pub proof fn no_format_needs_a_huge_name(merge: Merge, kind: Kind) {
+  claim if settle(merge) returns _ { merge.format(kind).min_length <= 255 }
+}
+
 // No two claimants have names that match, whether they're final or held.
 pub proof fn no_two_names_match(merge: Merge) {
   spec rules = merge.rulebook()
