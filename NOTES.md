@@ -36,6 +36,6 @@
 - The day that a claimant was created counts as activity when deciding who's absent, but not as a day played. A guild's activity doesn't make its leader present.
 - Worlds and ids are compared as text in a tie, so "10" comes before "9". If both are equal, a character comes before a guild.
 - A temporary name never matches a name that anyone had or asked for. It's the lost name with a suffix, which is letters if digits aren't allowed, and it starts with "Player" or "Guild" if the lost name wasn't allowed.
-- The whole merge is refused if a claimant is listed twice (the same kind, world and id), if a date is after the merge, if a hold would end after the year 9999, or if names are so short that no temporary one is left.
+- The whole merge is refused if a claimant is listed twice (the same kind, world and id), if a date is after the merge, if a hold would end after the year 9999, if either kind's `min_length` is above 255 (even with no claimant of that kind), or if names are so short that no temporary one is left.
 - If the loser ranks as absent and the keeper doesn't, the reason is that the keeper "had the more recent activity, or its player did", whether or not the keeper itself was played lately. A loser whose player is playing another character, and who loses to one that was played lately, is told only that it "had the more recent activity".
 - `--player` prints nothing for a player who lost nothing, and refuses one who isn't in the merge. A refusal goes to standard error and is for the studio, so it may name any claimant.

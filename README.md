@@ -60,7 +60,7 @@ pub fn final_names(input: Str) -> List<Text> {
 }
 ```
 
-Set `formats` to the game's own rules, because a name that breaks them is replaced. A format that you give needs both lengths, and allows no punctuation unless it lists some.
+Set `formats` to the game's own rules, because a name that breaks them is replaced. A format that you give needs both lengths, and allows no punctuation unless it lists some. `min_length` can't be above 255, and `max_length` has no such limit.
 
 ### The look-alike table
 An entry's *plain spelling* is what's left once case, width, style and invisible characters are removed: ss for `ß`, s for `ſ` and a for `Ａ`. Names are compared by their plain spellings, so "Straße" matches "STRASSE" without any row.
@@ -88,7 +88,7 @@ These are proved of what `settle` returns, for a merge of any size. [src/promise
 - **Order.** Reordering the claimants, their dates, the reserved names, the table's rows or a row's entries gives the same settlement. If a merge is settled in one order, it's refused in none.
 
 Two more are proved in src/merge.stet and src/main.stet:
-- A merge is refused if a claimant is listed twice, a date is after the merge, a hold would end after 9999, or the table can't be used. Any other refusal says that no temporary name is left. That none is left is only tested.
+- A merge is refused if a claimant is listed twice, a date is after the merge, a hold would end after 9999, a `min_length` is above 255, or the table can't be used. Any other refusal says that no temporary name is left. That none is left is only tested.
 - With `--player`, the command's `run` prints just that player's explanations on standard output, or nothing if the input is refused. That `main` adds nothing to it is only tested.
 
 The proofs stop at calls that finish, so they don't rule out a panic, or running out of time or memory. They also take the code's word for which names match, which characters and spacing are valid, and which tables can be used.

@@ -220,11 +220,21 @@ test "a tangled table's entries are named as the studio typed them" with scenari
 }
 
 test "a min_length above 255 is refused" with scenarios {
-  length = 256
+  length = each(256, 1_000_000_000_000)
   format = Format { min_length: length, max_length: length }
   with_tool(() => {
     policy = Policy { formats: Formats { character: format } }
     expect run_command("", input: two_players("Ann", "Bob", [], policy))
+      == refusal("policy.formats.character.min_length can't be above 255")
+  })
+}
+
+test "if both formats have such a length, the same one is named in either order" with scenarios {
+  format = `{"min_length": 256, "max_length": 300}`
+  (first, second) = each(("character", "guild"), ("guild", "character"))
+  settings = "\"policy\": \{\"formats\": \{\"{first}\": {format}, \"{second}\": {format}}}, "
+  with_tool(() => {
+    expect run_command("", input: merge_json([], settings))
       == refusal("policy.formats.character.min_length can't be above 255")
   })
 }

@@ -19,6 +19,17 @@ pub data Formats {
   guild: Format = Format { min_length: 2, max_length: 24, punctuation: " '-" },
 }
 
+// Temporary names are padded to min_length, so a huge one would use up the memory.
+const largest_min_length = 255
+
+pub data MinLengthTooLarge { kind: Kind }
+
+MinLengthTooLarge is Shown {
+  fn text(self) -> Text {
+    "policy.formats.{@kind.name}.min_length can't be above {largest_min_length}"
+  }
+}
+
 pub table Fault | message: Str {
   too_short     | "is too short"
   too_long      | "is too long"
@@ -31,6 +42,11 @@ pub table Fault | message: Str {
 pub type Rulebook { formats: Formats, look_alikes: LookAlikes, reserved: Set<Key> }
 
 pub fn Rulebook.new(formats: Formats, look_alike_rows: [List<Text>], reserved: [Text]) -> Rulebook {
+  claim succeeds
+    == (formats.character.min_length <= 255
+      and formats.guild.min_length <= 255
+      and LookAlikes.new(look_alike_rows) succeeds)
+
   claim if succeeds {
     result.format(:character) == formats.character and result.format(:guild) == formats.guild
   }
@@ -46,6 +62,14 @@ pub fn Rulebook.new(formats: Formats, look_alike_rows: [List<Text>], reserved: [
       }
     }
   }
+
+  // As a `where` on Format, this would be a panic for the library's callers, and the order of the
+  // JSON's fields would decide which format is named.
+  if formats.character.min_length > largest_min_length {
+    fail MinLengthTooLarge { kind: :character }
+  }
+
+  if formats.guild.min_length > largest_min_length { fail MinLengthTooLarge { kind: :guild } }
 
   look_alikes = LookAlikes.new(look_alike_rows)
   reserved_keys = Set.of(reserved.map(name => look_alikes.key(unicode.trim(name))))
