@@ -239,6 +239,30 @@ test "if both formats have such a length, the same one is named in either order"
   })
 }
 
+// Each row makes an ideograph look like two of the next.
+fn doubling_rows(count: Int) -> List<List<Text>> {
+  letters = List.filled_by(count + 1, at => Char.of(u32(0x4e00 + at)) else panic("an ideograph"))
+  List.filled_by(count, at => ["{letters[at]}", "{letters[at + 1]}".repeat(2)])
+}
+
+test "seven doubling rows are refused" with scenarios {
+  rows = doubling_rows(7)
+  with_tool(() => {
+    expect run_command("", input: two_players("Ann", "Bob", rows)) == refusal(
+      "the look-alike table's rows, applied to one another, spell one letter out as more than 64 "
+        + "letters"
+    )
+  })
+}
+
+test "six are accepted, as is a min_length of 255 with any max_length" with scenarios {
+  formats = Formats { guild: Format { min_length: 255, max_length: 1_000_000_000_000 } }
+  input = two_players("Straße", "STRASSE", doubling_rows(6), Policy { formats })
+  with_tool(() => {
+    expect run_command("--player cho", input) == lost_on_days("STRASSE")
+  })
+}
+
 test "a mistake in the input is named, and nothing is printed" with scenarios {
   with_tool(() => {
     expect run_command("", input: "") == refusal("bad input: must be JSON, but is empty")
