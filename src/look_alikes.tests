@@ -473,3 +473,43 @@ test "a refusal names entries of the table, and the same ones in any order" (
     expect named.all(entry => "{problem}".contains("\"{entry}\""))
   }
 }
+
+// Each is one letter, though not always one character.
+const chained_letters: List<Text> = ["a", "Q", "é", "ж", "댕", "खा", "口", "\u{20000}"]
+
+// Each letter but the last gets a row with a run of later ones, so no table is tangled.
+test "a table is refused just if it spells a letter out as more than 64" (seed: u32) {
+  var rng = random.new(seed), letters = copy chained_letters, rows = List<List<Text>>()
+  rng.shuffle(edit letters)
+  var lengths = List.filled(letters.size, 1)
+  for at in reverse 0..letters.size - 1 {
+    later = min(letters.size - 1 - at, 2)
+    run = List.filled_by(1 + rng.below(4), _ => at + 1 + rng.below(later))
+    lengths[at] = run.sum(next => lengths[next])
+    rows.push([letters[at], run.map(next => letters[next]).join("")])
+  }
+
+  expect key_or_problem(rows, "").contains("more than 64") == lengths.any(length => length > 64)
+  if lengths.all(length => length <= 64) {
+    last = letters[letters.size - 1]
+    for at, letter in letters { expect matches(rows, letter, last.repeat(lengths[at])) }
+  }
+}
+
+test "the limit is exact, and counts letters with their accents" {
+  letter = each(chained_letters)
+  expect matches([["x", letter.repeat(64)]], "x", letter.repeat(64))
+  expect key_or_problem([["x", letter.repeat(65)]], "").contains("more than 64")
+
+  // Either row may be applied first.
+  (outer, inner) = each(("x", "y"), ("y", "x"))
+  rows: List<List<Text>> = [[inner, letter.repeat(8)], [outer, inner.repeat(8)]]
+  expect matches(rows, outer, letter.repeat(64))
+  expect key_or_problem([rows[0], [outer, inner.repeat(8) + "z"]], "").contains("more than 64")
+  expect key_or_problem([[inner, letter.repeat(13)], [outer, inner.repeat(5)]], "")
+    .contains("more than 64")
+}
+
+test "a long run is accepted if no letter is spelled out as it" {
+  expect matches([["l", "1"], ["l".repeat(100), "1".repeat(100)]], "Ill", "I11")
+}
