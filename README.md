@@ -74,6 +74,8 @@ For the same reason, **a row can't tell `ß` from ss.** `["B", "ß"]` would stop
 | `["B", "ß"], ["ß", "ss"]` | Accepted, and Bob matches Boss |
 | `["f", "ſ"], ["s", "5"]` | Refused, since nothing links the rows |
 
+A letter may look like one run of other letters, as m does "rn", and those may look like runs in turn. A table is refused if its rows, applied to one another, spell one letter out as more than 64 letters.
+
 ## Output
 `outcomes` has an entry for each claimant, with its `name` and a `status` of `kept`, `alternative` or `temporary`. A loser's also has `compensation`, `explanation` and perhaps `held`. `conflicts` lists each contested name's keeper and losers. A player may see their own outcomes, but the whole settlement is for the studio alone. After the merge, it's the game that has to keep held names free.
 

@@ -14,11 +14,15 @@ pub type LookAlikes {
   letters: Swaps,
 }
 
+// Rows can multiply each other's runs, so without a limit a few dozen would use up the memory.
+const max_spelled_letters = 64
+
 // Entries are given as the studio typed them.
 pub type TableProblem =
   | empty_entry
   | unlisted_plain_spelling(entry: Text, plain: Text)
   | tangled(first: Text, second: Text)
+  | spelled_too_long
 
 TableProblem is Shown {
   fn text(self) -> Text {
@@ -30,6 +34,9 @@ TableProblem is Shown {
       :tangled(first, second) =>
         "the look-alike table can't match \"{first}\" with \"{second}\": each row needs a single "
           + "letter, which may look like only one run of other letters"
+      :spelled_too_long =>
+        "the look-alike table's rows, applied to one another, spell one letter out as more than "
+          + "{max_spelled_letters} letters"
     }
   }
 }
@@ -183,12 +190,20 @@ fn Swaps.join(edit self, first: Str, second: Str) {
   if letters_in(letter).size != 1 { return }
   if letters_in(replacement).any(part => part == letter) { return }
 
+  check_length(replacement)
   only_this = Swaps { by_letter: Map.of_pairs([(letter, replacement)]) }
   for _, edit earlier in @by_letter {
-    if earlier.contains(letter) { earlier = only_this.swap_letters(earlier) }
+    if earlier.contains(letter) {
+      earlier = only_this.swap_letters(earlier)
+      check_length(earlier)
+    }
   }
 
   @by_letter[letter] = replacement
+}
+
+fn check_length(replacement: Str) {
+  if letters_in(replacement).size > max_spelled_letters { fail TableProblem.spelled_too_long }
 }
 
 fn Swaps.swap_letters(self, text: Str) -> Text {

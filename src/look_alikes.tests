@@ -464,7 +464,7 @@ test "a refusal names entries of the table, and the same ones in any order" (
 
   _ = LookAlikes.new(rows) catch problem {
     named: List<Text> = match problem {
-      :empty_entry => panic("none is empty")
+      :empty_entry | :spelled_too_long => panic("these entries can't cause that")
       :unlisted_plain_spelling(entry, _) => [entry]
       :tangled(first, second) => [first, second]
     }

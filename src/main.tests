@@ -245,8 +245,8 @@ fn doubling_rows(count: Int) -> List<List<Text>> {
   List.filled_by(count, at => ["{letters[at]}", "{letters[at + 1]}".repeat(2)])
 }
 
-test "seven doubling rows are refused" with scenarios {
-  rows = doubling_rows(7)
+test "seven or more doubling rows are refused" with scenarios {
+  rows = doubling_rows(each(7, 40))
   with_tool(() => {
     expect run_command("", input: two_players("Ann", "Bob", rows)) == refusal(
       "the look-alike table's rows, applied to one another, spell one letter out as more than 64 "
