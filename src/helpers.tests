@@ -24,3 +24,8 @@ pub fn character(
     alternatives,
   }
 }
+
+// As many different letters as a table needs, starting with 一.
+pub fn ideograph(number: Int) -> Text {
+  "{Char.of(u32(0x4e00 + number)) else panic("that's an ideograph")}"
+}

@@ -1,4 +1,5 @@
 import random
+import ./helpers { ideograph }
 
 fn matches(rows: [List<Text>], a: Str, b: Str) -> Bool {
   look_alikes = LookAlikes.new(rows)
@@ -353,9 +354,8 @@ fn matching_ascii_names(rows: [List<Text>]) -> List<List<Text>>? {
 // to them if such an entry is replaced, in every row, by an ideograph that stands for nothing.
 fn check_nothing_is_implied(rows: [List<Form>]) {
   groups = matching_ascii_names(rows.map(row => row.map(form => form.text))) else return
-  ideographs = "一二三四五六七八九十百千万".char_list()
   masked = rows.map(row => row.map(form => if form.stands_for_ascii() {
-    "{ideographs[Int(form)]}"
+    ideograph(Int(form))
   } else {
     form.text
   }))
@@ -512,4 +512,19 @@ test "the limit is exact, and counts letters with their accents" {
 
 test "a long run is accepted if no letter is spelled out as it" {
   expect matches([["l", "1"], ["l".repeat(100), "1".repeat(100)]], "Ill", "I11")
+}
+
+// Each step spells a letter out as two of the one before, which comes down to bare accents. They
+// cling together, so they only ever look like one letter.
+test "letters that cling together can't double past the limit either" {
+  steps = 10
+  (accents, stand_in) = ("\u{301}\u{301}", ideograph(0))
+  var rows: List<List<Text>> = [[accents, stand_in], [accents, ideograph(1)]]
+  for step in 1..steps {
+    base = ideograph(100 + step)
+    rows.push([ideograph(step + 1), (base + accents + accents).repeat(2)])
+    rows.push([ideograph(step), base + stand_in + stand_in])
+  }
+
+  expect key_or_problem(rows, "").contains("more than 64")
 }

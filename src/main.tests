@@ -1,7 +1,7 @@
 // These tests run the real main on a simulated machine.
 import server/scenarios { CommandResult, run_command }
 import ./claimants { Claimant }
-import ./helpers { days_ago, merge_date }
+import ./helpers { days_ago, ideograph, merge_date }
 import ./merge { Policy }
 import ./rulebook { Format, Formats }
 
@@ -241,8 +241,7 @@ test "if both formats have such a length, the same one is named in either order"
 
 // Each row makes an ideograph look like two of the next.
 fn doubling_rows(count: Int) -> List<List<Text>> {
-  letters = List.filled_by(count + 1, at => Char.of(u32(0x4e00 + at)) else panic("an ideograph"))
-  List.filled_by(count, at => ["{letters[at]}", "{letters[at + 1]}".repeat(2)])
+  List.filled_by(count, at => [ideograph(at), ideograph(at + 1).repeat(2)])
 }
 
 test "seven or more doubling rows are refused" with scenarios {
