@@ -29,7 +29,7 @@
 - A modern Korean syllable is one letter, and so is each loose consonant or vowel, as in "ㅋㅋ". But loose ones that spell a syllable, as "ㄱㅏ" does, count as that syllable, and so do their look-alikes. A row of loose ones also reaches inside syllables, so with `["ㅇ", "o"]`, 애 and 에 become runs, and can't be paired.
 - Case follows Unicode's rules for all languages, so the Turkish `ı` matches neither `I` nor `i` unless the table pairs them.
 - A table is refused if it has an empty entry, or if it needs two different runs of letters to match, as `m` with both `rn` and `nn` does, or a letter to match a run that has that letter. The refusal names two entries of one row, as the studio typed them. The command escapes any control character or direction mark in them.
-- The limit of 64 letters also holds for a single row. It counts the letters of plain spellings, each with its accents, and its refusal names no entry.
+- The limit of 64 letters also holds for a single row. It counts the letters of plain spellings, each with its accents, and its refusal names no entry. Letters that cling together, such as bare accents, also reach it once they're longer than 64 of the table's longest entry.
 - A valid name has letters of any script, with their accents, and the digits and punctuation that its format allows. It has at least one letter or digit, and no space at an end or beside another. Its length counts code points.
 - A reserved name only blocks whole names that match it, and not longer ones that contain it.
 - Matching names contest each other even if they're from one world, or belong to one player. An invalid name contests nothing.

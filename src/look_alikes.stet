@@ -171,8 +171,9 @@ fn Swaps.new(rows: [List<Entry>]) -> Swaps {
   // Short pairs go first, because a letter that has been spelled out can't be paired again.
   pairs.sort_by(((_, entry)) => letters_in(entry.spelling).size)
 
+  longest_entry = pairs.map(((_, entry)) => entry.spelling.size).max() else 0
   var swaps = Swaps { by_letter: Map() }
-  for (first, second) in pairs { swaps.join(first.spelling, second.spelling) }
+  for (first, second) in pairs { swaps.join(first.spelling, second.spelling, longest_entry) }
   for (first, second) in pairs {
     if swaps.swap_letters(first.spelling) != swaps.swap_letters(second.spelling) {
       fail TableProblem.tangled(first.typed, second.typed)
@@ -183,27 +184,32 @@ fn Swaps.new(rows: [List<Entry>]) -> Swaps {
 }
 
 // Makes two spellings match, if one of them comes down to a letter that the other doesn't have.
-fn Swaps.join(edit self, first: Str, second: Str) {
+fn Swaps.join(edit self, first: Str, second: Str, longest_entry: Size) {
   a = @swap_letters(first)
   b = @swap_letters(second)
   (letter, replacement) = if letters_in(b).size == 1 { (b, a) } else { (a, b) }
   if letters_in(letter).size != 1 { return }
   if letters_in(replacement).any(part => part == letter) { return }
 
-  check_length(replacement)
+  check_length(replacement, longest_entry)
   only_this = Swaps { by_letter: Map.of_pairs([(letter, replacement)]) }
   for _, edit earlier in @by_letter {
     if earlier.contains(letter) {
       earlier = only_this.swap_letters(earlier)
-      check_length(earlier)
+      check_length(earlier, longest_entry)
     }
   }
 
   @by_letter[letter] = replacement
 }
 
-fn check_length(replacement: Str) {
-  if letters_in(replacement).size > max_spelled_letters { fail TableProblem.spelled_too_long }
+// Letters such as bare accents cling together and read as one, so their bytes are counted too: no
+// letter of the table has more than its longest entry.
+fn check_length(replacement: Str, longest_entry: Size) {
+  if letters_in(replacement).size > max_spelled_letters
+      or replacement.size > max_spelled_letters * longest_entry {
+    fail TableProblem.spelled_too_long
+  }
 }
 
 fn Swaps.swap_letters(self, text: Str) -> Text {

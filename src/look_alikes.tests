@@ -517,7 +517,7 @@ test "a long run is accepted if no letter is spelled out as it" {
 // Each step spells a letter out as two of the one before, which comes down to bare accents. They
 // cling together, so they only ever look like one letter.
 test "letters that cling together can't double past the limit either" {
-  steps = 10
+  steps = each(10, 60)
   (accents, stand_in) = ("\u{301}\u{301}", ideograph(0))
   var rows: List<List<Text>> = [[accents, stand_in], [accents, ideograph(1)]]
   for step in 1..steps {
