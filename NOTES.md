@@ -1,18 +1,14 @@
 # Notes
 
 ## Open questions about the spec
-- **Should a row such as `["d", "cl"]` also apply when the letter has an accent?** It doesn't, so "Laďa" and "Lacľa" are both kept. Vowel signs count as accents, so `["ख", "रव"]` misses "खान" and "रवान", and many other Hindi names. The studio can list each form, as `["खा", "रवा"]`. The alternative is to put the accent on the run's last letter, which renames more players, and conflicts with a row such as `["ď", "d"]`.
-- **Should Turkish names match across case without a row?** "Kılıç" and "KILIÇ" are both kept, as are "İpek" and "ipek". The row `["i", "ı", "İ"]` matches them. Building it in would also make "sık" match "sik" in every game.
-- **Should a day played before the claimant was created be refused?** It's accepted, and counts toward the claim and the credits, so a placeholder such as 1970-01-01 can decide a contest. Refusing it would also refuse a transferred character whose `created` was reset.
-- **Is `--player` ever run for a player who sees standard error?** It's taken to be for the studio, so a refusal may name another claimant's world and id. The alternative is a refusal with no details.
-- **May a temporary name hint at how many others lost that name?** Suffixes count up by rank, so Storm4 does. The alternative is a scrambled suffix, which is longer and harder to read.
+- **Should a refusal of malformed JSON also be the same in any order?** It names the first bad field in the file, by its position, as in `"claimants[0].player": can't be empty`, so reordering the file changes those words. The alternative is to leave the position out, which makes the mistake hard to find. Every refusal of a merge that could be read is the same in any order.
 - **Should other projects be able to add the library as a package?** Today only modules in src/ can import it, and `stet add` refuses it. A package needs a public module with a fixed interface, and the command would move out of src/main.stet.
 
 ## Rules that must always hold
 1. Nobody ends up with a name that matches mine, or looks like it.
 2. If my name is allowed and nobody else has one like it, I keep it, whoever asks for it and however long I've been away.
 3. Every character and guild ends with exactly one name, which is valid and isn't reserved.
-4. The order of the input never changes the outcome. Only the order of my own alternatives counts.
+4. The order of the input never changes the outcome, or the refusal of a merge that could be read. Only the order of my own alternatives counts.
 5. I never lose a name, or an alternative, to a weaker claim, unless it was theirs already.
 6. If I lose my name, I'm compensated and told why, and nobody is told who I am or when I played.
 7. Every sentence of my explanation is true of the studio's records.
@@ -27,7 +23,6 @@
 - Rows of the look-alike table that share a letter or a run are joined, whatever its case. So a row that pairs `I` with `l` also makes "Mail" match "Mall". An entry also stands for its plain spelling. That needn't be listed if it isn't ASCII, so `["u", "µ"]`, with the micro sign, also makes u match the Greek μ and its capital.
 - A row that pairs two plain letters also pairs their accented forms. Otherwise accents count, as do spaces and punctuation.
 - A modern Korean syllable is one letter, and so is each loose consonant or vowel, as in "ㅋㅋ". But loose ones that spell a syllable, as "ㄱㅏ" does, count as that syllable, and so do their look-alikes. A row of loose ones also reaches inside syllables, so with `["ㅇ", "o"]`, 애 and 에 become runs, and can't be paired.
-- Case follows Unicode's rules for all languages, so the Turkish `ı` matches neither `I` nor `i` unless the table pairs them.
 - A table is refused if it has an empty entry, or if it needs two different runs of letters to match, as `m` with both `rn` and `nn` does, or a letter to match a run that has that letter. The refusal names two entries of one row, as the studio typed them. The command escapes any control character or direction mark in them.
 - The limit of 64 letters also holds for a single row. It counts the letters of plain spellings, each with its accents, and its refusal names no entry. Letters that cling together, such as bare accents, also reach it once they're longer than 64 of the table's longest entry.
 - A valid name has letters of any script, with their accents, and the digits and punctuation that its format allows. It has at least one letter or digit, and no space at an end or beside another. Its length counts code points.
@@ -36,7 +31,7 @@
 - If a name is invalid, only its owner may take a valid spelling of it as an alternative. For anyone else it's set aside, even if nobody ends up with it. They're told that it "isn't available, because it or a name like it is in use or set aside", as they are of a name that's in use or held.
 - The day that a claimant was created counts as activity when deciding who's absent, but not as a day played. A guild's activity doesn't make its leader present.
 - Worlds and ids are compared as text in a tie, so "10" comes before "9". If both are equal, a character comes before a guild.
-- A temporary name never matches a name that anyone had or asked for. It's the lost name with a suffix, which is letters if digits aren't allowed, and it starts with "Player" or "Guild" if the lost name wasn't allowed.
+- A temporary name never matches a name that anyone had or asked for. It's the lost name with a suffix, which is letters if digits aren't allowed, and it starts with "Player" or "Guild" if the lost name wasn't allowed. Suffixes count up by rank.
 - The whole merge is refused if a claimant is listed twice (the same kind, world and id), if a date is after the merge, if a hold would end after the year 9999, if either kind's `min_length` is above 255 (even with no claimant of that kind), or if names are so short that no temporary one is left.
 - If the loser ranks as absent and the keeper doesn't, the reason is that the keeper "had the more recent activity, or its player did", whether or not the keeper itself was played lately. A loser whose player is playing another character, and who loses to one that was played lately, is told only that it "had the more recent activity".
-- `--player` prints nothing for a player who lost nothing, and refuses one who isn't in the merge. A refusal goes to standard error and is for the studio, so it may name any claimant.
+- `--player` prints nothing for a player who lost nothing, and refuses one who isn't in the merge.

@@ -14,7 +14,7 @@ Since you were away, "Gale" is held for you through 2027-07-07.
 You receive 101 credits and 1 free rename.
 ```
 
-With no file, the command reads standard input. It exits with 1 if it refuses the input, 2 for a wrong option or a file that can't be read, and 3 if output was lost. A million claimants from test/large.sh took about 8 seconds and 2.7 GB.
+With no file, the command reads standard input. It exits with 1 if it refuses the input, 2 for a wrong option or a file that can't be read, and 3 if output was lost. Standard error is for the studio, and may name any claimant. A million claimants from test/large.sh took about 8 seconds and 2.7 GB.
 
 To use the library from a module in src/, build a `Merge` or read one from JSON, and call `settle`:
 
@@ -30,7 +30,7 @@ pub fn final_names(input: Str) -> List<Text> {
 
 ## How names are settled
 1. **Matching.** Names match if they differ only in case, width or style (as `ﬁ` and `𝐁` do), invisible characters, how an accent was typed, or the studio's look-alikes. Characters and guilds share one pool.
-2. **Ranking.** A claimant that was played lately comes first, then one whose player is playing another character, and then one whose player is absent. Among equals, more days played wins, then the older claimant, and then the first by world and id. Days count however long ago they were, so a player who comes back has their full claim.
+2. **Ranking.** A claimant that was played lately comes first, then one whose player is playing another character, and then one whose player is absent. Among equals, more days played wins, then the older claimant, and then the first by world and id. Days count however long ago they were, so a player who comes back has their full claim. A day before `created` counts too, since a transfer resets that date.
 3. **Keeping.** Each name goes to its strongest claimant, even an absent one. Nobody keeps a name that's invalid or matches a reserved one.
 4. **Alternatives.** Those who lost take turns, the strongest first, and each gets their first alternative that's allowed and free. It's never free if it matches a name that only someone else had.
 5. **Temporary names.** A loser with no free alternative gets a name such as Storm2. So does an absent player, whose first free alternative is held for their return.
@@ -75,6 +75,14 @@ For the same reason, **a row can't tell `ß` from ss.** `["B", "ß"]` would stop
 | `["f", "ſ"], ["s", "5"]` | Refused, since nothing links the rows |
 
 A letter may look like one run of other letters, as m does "rn", and those may look like runs in turn. A table is refused if its rows, applied to one another, spell one letter out as more than 64 letters.
+
+**A row with a run doesn't apply under an accent or a vowel sign.** `["d", "cl"]` doesn't match "Laďa" with "Lacľa", and `["ख", "रव"]` doesn't match "खान" with "रवान". So for Hindi, add a row for each form that the letter takes in your players' names: with each vowel sign, with a nasal dot, and joined to another consonant. These rows cover खत, खान, खुशी, खांडे and मुख्य, and खेल would need one more:
+
+```json
+[["ख", "रव"], ["खा", "रवा"], ["खु", "रवु"], ["खां", "रवां"], ["ख्य", "रव्य"]]
+```
+
+**For Turkish,** add the row `["i", "ı", "İ"]`. Without it, "Kılıç" doesn't match "KILIÇ", nor "İpek" "ipek". With it they do, and so do "sık" and "sik".
 
 ## Output
 `outcomes` has an entry for each claimant, with its `name` and a `status` of `kept`, `alternative` or `temporary`. A loser's also has `compensation`, `explanation` and perhaps `held`. `conflicts` lists each contested name's keeper and losers. A player may see their own outcomes, but the whole settlement is for the studio alone. After the merge, it's the game that has to keep held names free.

@@ -37,6 +37,22 @@ test "a pair of letters also pairs their accented forms" {
   expect not matches([["é", "e"]], "Ana", "Aná")
 }
 
+test "a row with a run doesn't apply under an accent or a vowel sign, unless that's listed" {
+  expect not matches([["d", "cl"]], "Laďa", "Lacľa")
+  expect not matches([["ख", "रव"]], "खान", "रवान")
+
+  hindi: List<List<Text>> = [["ख", "रव"], ["खा", "रवा"], ["खु", "रवु"], ["खां", "रवां"], ["ख्य", "रव्य"]]
+  name = each("खत", "खान", "खुशी", "खांडे", "मुख्य")
+  expect matches(hindi, name, name.replace("ख", "रव"))
+  expect not matches(hindi, "खेल", "रवेल")
+}
+
+test "Turkish names match across case only with a row" {
+  (a, b) = each(("Kılıç", "KILIÇ"), ("İpek", "ipek"), ("sık", "sik"))
+  expect not matches([], a, b)
+  expect matches([["i", "ı", "İ"]], a, b)
+}
+
 test "rows that share an accented letter or a run are joined too" {
   (cyrillic_e, cyrillic_ae) = ("\u{435}", "\u{4d5}")
   expect matches([["é", "e"], ["é", cyrillic_e]], "Zoë", "Zo\u{451}")

@@ -40,6 +40,14 @@ test "the policy sets the absence, the hold and the credits" {
   expect loser.compensation?.credits == 2005
 }
 
+test "a day played before the claimant was created counts, since a transfer resets that date" {
+  transferred = character("2", played: [1, 500], age: 10)
+  expect settle(merge_of([character("1"), transferred])).outcomes[0].player == "2"
+
+  stronger = character("1", played: [1, 2, 3])
+  expect settle(merge_of([stronger, transferred])).outcomes[1].compensation?.credits == 102
+}
+
 test "a full tie goes to the first by world and id, in any order of input" {
   a = character("1")
   b = character("2")
