@@ -94,7 +94,7 @@ These are proved of what `settle` returns, for a merge of any size. [src/promise
 - **Keeping.** A name is kept just if it's allowed and no stronger claimant had an allowed one that matches it, so an uncontested one is always kept. Nobody gets a name that matches one which only someone else had.
 - **Alternatives.** A loser only passes over an allowed alternative if someone else had a name like it, or a stronger claimant got one. A weaker claimant only ends with it if it was theirs already. Nobody is given an alternative that they didn't list, and it's held, for the policy's days, just if they're absent.
 - **Compensation.** Every loser gets exactly the policy's credits and one free rename, and a keeper gets nothing.
-- **Explanations.** Every loser gets one, with exactly the words in [src/wording.stet](src/wording.stet). It gives their own names, hold and credits, the alternatives that they passed over and why, and one reason. That's the name's own fault, or else the first rule of the ranking that put its keeper ahead, and the words for that rule are true of the records.
+- **Explanations.** Every loser gets one, with exactly the words in [src/wording.stet](src/wording.stet). It gives their own names, hold and credits, the alternatives that they passed over and why, and one reason. That's the name's own fault, or else the first rule of the ranking that put its keeper ahead, and the words for that rule are true of the records. An allowed alternative that was missed always gets one sentence, whatever the cause, and it's true: a name like it is another claimant's final or held name, or was their invalid one.
 - **Order.** Reordering the claimants, their dates, the reserved names, the table's rows or a row's entries gives the same settlement. If a merge is settled in one order, it's refused in none.
 
 Two more are proved in src/merge.stet and src/main.stet:

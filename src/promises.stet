@@ -363,6 +363,40 @@ pub proof fn refused_alternatives_are_listed_truly(merge: Merge) {
   }
 }
 
+// What's said of an unavailable alternative is true after the merge: another claimant's final or
+// held name is like it, or else it's set aside because it's like one that they weren't allowed.
+pub proof fn an_unavailable_alternative_is_in_use_or_set_aside(merge: Merge) {
+  spec rules = merge.rulebook()
+  spec awards = merge.awards()
+  claim if settle(merge) returns settlement {
+    every i, award in awards {
+      every wish: Text {
+        if award.was_denied(wish) {
+          any j, other in settlement.outcomes {
+            j != i and stands_in_way(other, rules, rules.key(wish))
+          }
+        }
+      }
+    }
+  }
+
+  if settle(merge) returns settlement {
+    ranked = merge.ranked()
+    prove every j, entry in ranked {
+      settlement.outcomes[j].old_name == entry.claimant.name
+        and settlement.outcomes[j].claimant.kind == entry.claimant.kind
+    }
+
+    prove every j, award in awards {
+      every key: Key {
+        award.has(rules, key) == has_name(settlement.outcomes[j], rules, key)
+      }
+    }
+
+    allocation.a_denied_name_is_in_use_or_was_invalid(rules, ranked)
+  }
+}
+
 // Whichever stronger claimant keeps my name, the words for the rule that decided are true of us.
 pub proof fn the_reason_is_true(merge: Merge) {
   spec records = merge.records()
@@ -419,6 +453,11 @@ proof fn rows_are_ordered(a: List<Text>, b: List<Text>) { claim a < b or b < a o
 // The outcome's final name, or the one that's held for it, has this key.
 fn has_name(one: Outcome, rules: Rulebook, key: Key) -> Bool {
   rules.key(one.name) == key or (one.held is some(hold) and rules.key(hold.name) == key)
+}
+
+fn stands_in_way(other: Outcome, rules: Rulebook, key: Key) -> Bool {
+  has_name(other, rules, key)
+    or (rules.key(other.old_name) == key and not had_allowed_name(other, rules))
 }
 
 spec fn Merge.format(self, kind: Kind) -> Format {

@@ -1,4 +1,4 @@
-// The last step of `allocate`'s proof, which is too slow if it can see the whole loop.
+// Proofs about `allocate` that are too slow if they can see its whole loop.
 part of allocation
 
 // Turns what the pool knew of each refused alternative into a claimant who stood in the way.
@@ -61,4 +61,38 @@ proof fn denials_have_a_cause(
 // Of a pool that's new: the key is someone else's from the start.
 spec fn Pool.blocks(self, key: Key, rank: Int, own_key: Key) -> Bool {
   (@holders.get(key) is some(keeper) and keeper != rank) or (@former.has(key) and key != own_key)
+}
+
+// If the claimant who stood in the way had an allowed name, then they or its keeper still have it.
+pub proof fn a_denied_name_is_in_use_or_was_invalid(rules: Rulebook, ranked: [Ranked]) {
+  claim if allocate(rules, ranked) returns awards {
+    every i, award in awards {
+      every wish: Text {
+        if award.was_denied(wish) {
+          any j in 0..awards.size {
+            j != i and awards[j].stands_in_way(rules, ranked[j], rules.key(wish))
+          }
+        }
+      }
+    }
+  }
+
+  if allocate(rules, ranked) returns awards {
+    prove every j, award in awards {
+      if award.loss is none { award.has(rules, old_key(rules, ranked[j])) }
+    }
+
+    prove every j, award in awards {
+      if award.loss is not none and has_allowed_name(rules, ranked[j]) {
+        award.lost_to is some(keeper)
+          and keeper < j
+          and awards[keeper].loss is none
+          and old_key(rules, ranked[keeper]) == old_key(rules, ranked[j])
+      }
+    }
+  }
+}
+
+fn Award.stands_in_way(self, rules: Rulebook, entry: Ranked, key: Key) -> Bool {
+  @has(rules, key) or (old_key(rules, entry) == key and not has_allowed_name(rules, entry))
 }
