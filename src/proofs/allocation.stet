@@ -49,6 +49,7 @@ proof fn denials_have_a_cause(
     every key, keeper in start.holders { had_right_to(key, rules, ranked[keeper], asker) }
   }
 
+  // This is the second way: the name was another's, even if it wasn't allowed.
   prove every i, asker in ranked {
     every key in start.former {
       if key != old_key(rules, asker) {
