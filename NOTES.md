@@ -2,7 +2,6 @@
 
 ## Open questions about the spec
 - **Should a refusal of malformed JSON also be the same in any order?** It names the first bad field in the file, by its position, as in `"claimants[0].player": can't be empty`, so reordering the file changes those words. The alternative is to leave the position out, which makes the mistake hard to find. Every refusal of a merge that could be read is the same in any order.
-- **Should other projects be able to add the library as a package?** Today only modules in src/ can import it, and `stet add` refuses it. A package needs a public module with a fixed interface, and the command would move out of src/main.stet.
 
 ## Rules that must always hold
 1. Nobody ends up with a name that matches mine, or looks like it.

@@ -16,17 +16,32 @@ You receive 101 credits and 1 free rename.
 
 With no file, the command reads standard input. It exits with 1 if it refuses the input, 2 for a wrong option or a file that can't be read, and 3 if output was lost. Standard error is for the studio, and may name any claimant. A million claimants from test/large.sh took about 8 seconds and 2.7 GB.
 
-To use the library from a module in src/, build a `Merge` or read one from JSON, and call `settle`:
+## Using the library in another project
+The library isn't a package, so `stet add` can't add it. Copy every .stet file in src/ except main.stet, and the one in src/proofs/. Run this at the top of your project, with `NAMES` set to this project's folder:
+
+```sh
+mkdir -p src/names/proofs
+cp "$NAMES"/src/*.stet src/names/
+cp "$NAMES"/src/proofs/allocation.stet src/names/proofs/
+rm src/names/main.stet
+```
+
+Then import `./names/merge`, build a `Merge` or read one from JSON, and call `settle`. It has the same limits as the command, and fails with the same messages. With this as your src/main.stet, `stet run < "$NAMES"/examples/two-worlds.json` prints "St0rrn is now Tempest", and four more lines:
 
 ```stet
+import io
 import json
-import ./merge
+import ./names/merge
 
-pub fn final_names(input: Str) -> List<Text> {
-  settlement = merge.settle(json.decode_strict<merge.Merge>(input))
-  settlement.outcomes.map(outcome => outcome.name)
+fn main() {
+  request = json.decode_strict<merge.Merge>(io.read_stdin())
+  for outcome in merge.settle(request).outcomes {
+    Console.print("{outcome.old_name} is now {outcome.name}")
+  }
 }
 ```
+
+The claims come with the files, so your first `stet prove` takes a minute or so longer.
 
 ## How names are settled
 1. **Matching.** Names match if they differ only in case, width or style (as `ﬁ` and `𝐁` do), invisible characters, how an accent was typed, or the studio's look-alikes. Characters and guilds share one pool.
