@@ -122,10 +122,11 @@ These are only tested:
 - **What matches.** That neither too little nor too much does is compared with a model on drawn tables, and tried on every character up to U+1FFFF. Rows are tried beside each of those letters and digits, and drawn tables are compared with the same ones cut into pairs.
 - **What's valid.** Characters and spacing are compared with a model on short names. The words for those faults are checked on examples.
 - **Temporary names.** That one is found, how it's spelled, and that it's like no name that anyone asked for.
-- **Refusals.** Which tables are refused, and that a refusal has the same words in any order of input.
+- **Refusals.** Which tables are refused, including for a plain spelling or the limit of 64 letters, that entries are named as they were typed, and that a refusal has the same words in any order of input. JSON that can't be read is the exception: its first mistake is named by its place in the file.
 - **The list of conflicts,** which is compared with a model.
-- **Privacy beyond the words.** `--player` prints the same when the others' worlds, ids, players, spellings and dates are changed without changing the ranking. A loser can still tell that an alternative isn't available, and a suffix such as Storm4 hints at how many others lost that name.
+- **Privacy beyond the words.** `--player` prints the same when the others' worlds, ids, players, spellings and dates are changed without changing the ranking. An explanation is the same whether a missed alternative is in use, held or was invalid, apart from a temporary name's suffix. A loser can still tell that an alternative isn't available, and a suffix such as Storm4 hints at how many others lost that name.
 - **The command,** apart from the claim above: its JSON, its exit codes and a large merge.
+- **The steps for another project,** which a script follows as they're shown above.
 
 Whole merges are also compared with a separate model, and every sentence of their explanations is looked up in the records.
 
