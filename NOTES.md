@@ -2,17 +2,21 @@
 
 ## Open questions about the spec
 - **Should a refusal of malformed JSON also be the same in any order?** It names the first bad field in the file, by its position, as in `"claimants[0].player": can't be empty`, so reordering the file changes those words. The alternative is to leave the position out, which makes the mistake hard to find. Every refusal of a merge that could be read is the same in any order.
+- **Should a name that was invalid at the merge ever become free for others?** The ticket gives it no end, so it stays set aside for good, even after its owner has taken another name. So does a valid name like it: if "W0lf" was invalid, nobody new can have "Wolf" once its keeper gives it up.
 
 ## Rules that must always hold
 1. Nobody ends up with a name that matches mine, or looks like it.
 2. If my name is allowed and nobody else has one like it, I keep it, whoever asks for it and however long I've been away.
 3. Every character and guild ends with exactly one name, which is valid and isn't reserved.
 4. The order of the input never changes the outcome, or the refusal of a merge that could be read. Only the order of my own alternatives counts.
-5. I never lose a name, or an alternative, to a weaker claim, unless it was theirs already.
+5. At the merge, I never lose a name, or an alternative, to a weaker claim, unless it was theirs already.
 6. If I lose my name, I'm compensated and told why, and nobody is told who I am or when I played.
 7. Every sentence of my explanation is true of the studio's records.
 8. My explanation names the rule that decided, and tells me nothing else about the keeper.
-9. No sentence tells me whether an alternative that I missed is in use, held, or was someone's invalid name.
+9. No sentence tells me whether an alternative that I missed, or a name that I asked for later, is in use, held, given up, or was someone's invalid name.
+10. If I return by my hold's last day, not having renamed, I get my held name, whatever others have asked for.
+11. After every request, all names are allowed and no two match.
+12. An answer never changes when higher-numbered requests are added.
 
 ## Other rules
 - Characters and guilds share one pool of names, so a guild can lose its name to a character. A game with two pools can settle each in a run of its own.
@@ -34,3 +38,10 @@
 - The whole merge is refused if a claimant is listed twice (the same kind, world and id), if a date is after the merge, if a hold would end after the year 9999, if either kind's `min_length` is above 255 (even with no claimant of that kind), or if names are so short that no temporary one is left.
 - If the loser ranks as absent and the keeper doesn't, the reason is that the keeper "had the more recent activity, or its player did", whether or not the keeper itself was played lately. A loser whose player is playing another character, and who loses to one that was played lately, is told only that it "had the more recent activity".
 - `--player` prints nothing for a player who lost nothing, and refuses one who isn't in the merge.
+- Requests are decided by number alone, and ranking plays no part. Their order in the file changes neither an answer nor the refusal of a list that could be read.
+- My own current, held or given-up name never stands in my way, but that of my player's other character or guild does. A rename to the name that I already have is granted, and spends the rename like any other.
+- A hold that ends without a return leaves its name free at once. Only a name that was in use, even a temporary one, is set aside when it's given up.
+- A late `return` that's refused gets the words for a name that isn't available.
+- If a repeated number also has another mistake, the refusal says that it's repeated. A `create` of a claimant that exists refuses the run even if its name would have been refused.
+- With an empty list of requests, `names` is as of the merge's date.
+- With `--requests`, `--player` prints nothing for a known player who made no request. The answer to a `create` goes to the player that it names.
