@@ -24,7 +24,8 @@ pub data Merge {
 pub data Policy {
   formats: Formats = Formats {},
   absent_after_days: u32 = 90,
-  hold_days: u32 = 180,  // How long an absent player's alternative is held after the merge.
+  hold_days: u32 = 180,      // How long an absent player's alternative is held after the merge.
+  set_aside_days: u32 = 30,  // How long a name that's given up after the merge is kept from others.
   credits_per_loss: u32 = 100,
   credits_per_day_played: u32 = 1,
 }
@@ -44,8 +45,8 @@ HoldTooLong is Shown {
   fn text(self) -> Text { "hold_days would end a hold after the year 9999" }
 }
 
-// The rules that `settle` applies, which a game can also use for the renames that follow. The lists
-// are sorted here, so that nothing in the rulebook can depend on the studio's order.
+// The rules that `settle` applies, which a Registry also uses for the renames that follow. The
+// lists are sorted here, so that nothing in the rulebook can depend on the studio's order.
 pub fn Merge.rulebook(self) -> Rulebook {
   Rulebook.new(@policy.formats, @look_alikes.map(row => row.sorted()).sorted(), @reserved.sorted())
 }

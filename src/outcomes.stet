@@ -81,14 +81,14 @@ table advantage(criterion: Criterion) -> Str {
   :tie_break   => "had an equal claim and won the tie-break"
 }
 
-fn describe_refusal(refusal: Refusal) -> Str {
+internal fn describe_refusal(refusal: Refusal) -> Str {
   match refusal {
     :unavailable => "isn't available, because it or a name like it is in use or set aside"
     :not_allowed(fault) => fault.message
   }
 }
 
-fn quoted(name: Str) -> Text {
+internal fn quoted(name: Str) -> Text {
   claim result == wording.quoted(name)
 
   "\"{printable(name)}\""

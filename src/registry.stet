@@ -1,0 +1,214 @@
+// Keeps track of names after the merge, and answers requests for them one at a time.
+import time { Date }
+import ./allocation { Refusal }
+import ./claimants { Identity }
+import ./look_alikes { Key }
+import ./merge { Merge, Settlement }
+import ./outcomes { Hold, Outcome, describe_refusal, quoted }
+import ./requests { Number, Rename, Request }
+import ./rulebook { Kind, Rulebook }
+
+// Like an outcome, this holds nothing about any other claimant.
+pub data Answer { number: Number, player: Text, granted: Bool, message: Text }
+
+pub data Entry {
+  claimant: Identity,
+  player: Text,
+  name: Text,
+  temporary: Bool = false,
+  free_renames: Int = 0,
+  held: Hold? = none,
+}
+
+pub type Registry {
+  rules: Rulebook,
+  set_aside_days: u32,
+  merge_date: Date,
+  today: Date,  // The date of the latest request, or else of the merge.
+  last_number: Int = 0,
+  entries: List<Entry> = [],  // A hold stays after its last day, for a late return.
+  positions: Map<Identity, Position> = Map(),
+  tenures: Map<Key, Tenure> = Map(),
+  held_for: Map<Key, Position> = Map(),  // The merge's holds. The entry says if one still lasts.
+  old_keys: List<Key> = [],              // Of the names that went into the merge, by position.
+  invalid: Set<Key> = Set(),             // Those of them that weren't allowed.
+}
+
+// An index into `entries`.
+type Position = Size
+
+// Who had a name last. Earlier owners don't matter, since it had to be free of them to be granted.
+data Tenure { owner: Position, given_up: Date? = none }
+
+// A mistake in the studio's data, as opposed to a request that's refused.
+pub data BadRequest { number: Number, mistake: Mistake }
+
+pub type Mistake =
+  | repeated_number
+  | out_of_order
+  | before_merge
+  | before_earlier_request
+  | unknown_claimant(Identity)
+
+BadRequest is Shown {
+  fn text(self) -> Text {
+    "request {@number} " + match @mistake {
+      :repeated_number => "is listed more than once"
+      :out_of_order => "comes after one with a higher number"
+      :before_merge => "has a date that's before the merge"
+      :before_earlier_request => "has a date that's before that of a lower number"
+      :unknown_claimant(claimant) => "is for {claimant}, which doesn't exist"
+    }
+  }
+}
+
+pub data WrongSettlement { claimant: Identity }
+
+WrongSettlement is Shown {
+  fn text(self) -> Text {
+    "the outcome for {@claimant} can't have come from this merge"
+  }
+}
+
+// Starts from what `settle` returned for this merge. A settlement may have been saved and read
+// back, so it's refused if a claimant is repeated, or a name isn't allowed or matches another.
+pub fn Registry.new(merge: Merge, settlement: Settlement) -> Registry {
+  var registry = Registry {
+    rules: merge.rulebook(),
+    set_aside_days: merge.policy.set_aside_days,
+    merge_date: merge.date,
+    today: merge.date,
+  }
+
+  for outcome in settlement.outcomes { registry.enter(outcome) }
+  registry
+}
+
+fn Registry.enter(edit self, outcome: Outcome) {
+  claimant = outcome.claimant
+  position = @entries.size
+  if @positions.has(claimant) { fail WrongSettlement { claimant } }
+
+  @tenures[@unused_key(claimant, outcome.name)] = Tenure { owner: position }
+  if outcome.held is some(hold) { @held_for[@unused_key(claimant, hold.name)] = position }
+
+  old_key = @rules.key(outcome.old_name)
+  if @rules.fault(claimant.kind, outcome.old_name) is not none { @invalid.add(old_key) }
+  @old_keys.push(old_key)
+  @positions[claimant] = position
+  @entries.push(Entry {
+    claimant,
+    player: outcome.player,
+    name: outcome.name,
+    temporary: outcome.status is :temporary,
+    free_renames: outcome.compensation?.free_renames else 0,
+    held: outcome.held,
+  })
+}
+
+fn Registry.unused_key(self, claimant: Identity, name: Str) -> Key {
+  key = @rules.key(name)
+  if @rules.fault(claimant.kind, name) is not none or @tenures.has(key) or @held_for.has(key) {
+    fail WrongSettlement { claimant }
+  }
+
+  key
+}
+
+// Returns every claimant as of the latest request, in the order of the merge's outcomes.
+pub fn Registry.names(self) -> List<Entry> { @entries.map(entry => entry.as_of(@today)) }
+
+// Returns one claimant as of the latest request, or none if it doesn't exist.
+pub fn Registry.find(self, claimant: Identity) -> Entry? {
+  @entries[try @positions.get(claimant)].as_of(@today)
+}
+
+fn Entry.as_of(self, day: Date) -> Entry {
+  Entry { ..self, held: if @has_hold_on(day) { @held } else { none } }
+}
+
+fn Entry.has_hold_on(self, day: Date) -> Bool { @held is some(hold) and day <= hold.until }
+
+// Decides a request, whose number has to be higher than the last. If it fails, nothing changes.
+pub fn Registry.answer(edit self, request: Request) -> Answer {
+  if @mistake_in(request) is some(mistake) { fail BadRequest { number: request.number, mistake } }
+  @last_number = request.number
+  @today = request.date
+
+  position = @positions[request.claimant()]
+  verdict = match request.action.value {
+    :rename(rename) => @rename(position, rename)
+  }
+
+  Answer {
+    number: request.number,
+    player: @entries[position].player,
+    granted: verdict is :granted(_),
+    message: verdict.message(),
+  }
+}
+
+fn Registry.mistake_in(self, request: Request) -> Mistake? {
+  if request.number == @last_number { return :repeated_number }
+  if request.number < @last_number { return :out_of_order }
+  if request.date < @merge_date { return :before_merge }
+  if request.date < @today { return :before_earlier_request }
+
+  claimant = request.claimant()
+  if @positions.has(claimant) { none } else { :unknown_claimant(claimant) }
+}
+
+type Verdict = granted(Text) | refused(Text, Refusal) | no_free_rename
+
+fn Verdict.message(self) -> Text {
+  match self {
+    :granted(name) => "{quoted(name)} is now yours."
+    :refused(name, refusal) => "{quoted(name)} {describe_refusal(refusal)}."
+    :no_free_rename => "You have no free rename left."
+  }
+}
+
+fn Registry.rename(edit self, position: Position, rename: Rename) -> Verdict {
+  if not rename.paid and @entries[position].free_renames <= 0 { return :no_free_rename }
+  if @refusal(position, @entries[position].claimant.kind, rename.name) is some(refusal) {
+    return :refused(rename.name, refusal)
+  }
+
+  @change_name(position, rename.name)
+  if not rename.paid { @entries[position].free_renames -= 1 }
+  :granted(rename.name)
+}
+
+fn Registry.change_name(edit self, position: Position, name: Str) {
+  // The old name goes first, since the new one may match it.
+  @tenures[@rules.key(@entries[position].name)] = Tenure { owner: position, given_up: @today }
+  @tenures[@rules.key(name)] = Tenure { owner: position }
+
+  edit entry = @entries[position]
+  entry.name = name
+  entry.temporary = false
+  entry.held = none
+}
+
+fn Registry.refusal(self, asker: Position, kind: Kind, name: Str) -> Refusal? {
+  if @rules.fault(kind, name) is some(fault) { return :not_allowed(fault) }
+  if @is_free(@rules.key(name), asker) { none } else { :unavailable }
+}
+
+fn Registry.is_free(self, key: Key, asker: Position) -> Bool {
+  if @tenures.get(key) is some(tenure) and tenure.owner != asker and @still_counts(tenure) {
+    return false
+  }
+
+  if @held_for.get(key) is some(holder) and holder != asker {
+    if @entries[holder].has_hold_on(@today) { return false }
+  }
+
+  not @invalid.has(key) or @old_keys.get(asker) == key
+}
+
+// Days are counted, and not added to a date, since the last one may be after the year 9999.
+fn Registry.still_counts(self, tenure: Tenure) -> Bool {
+  given_up = tenure.given_up else return true
+  @today.day_number() - given_up.day_number() <= @set_aside_days
+}

@@ -1,0 +1,154 @@
+import format { Flat }
+import ./claimants { Claimant }
+import ./helpers { character, days_ago, merge_date }
+import ./merge { Policy }
+import ./requests { Action }
+import ./rulebook { Format, Formats }
+
+fn merge_of(claimants: [Claimant], policy: Policy = Policy {}) -> Merge {
+  look_alikes: List<List<Text>> = [["o", "0"], ["l", "1"], ["m", "rn"]]
+  Merge { date: merge_date(), claimants, reserved: ["Admin"], look_alikes, policy }
+}
+
+fn registry_of(claimants: [Claimant], policy: Policy = Policy {}) -> Registry {
+  merged = merge_of(claimants, policy)
+  Registry.new(merged, merge.settle(merged))
+}
+
+// Ann keeps Storm, and Ben is Storm2. Cho is away, and is Storm3 with Gale held through day 180.
+fn storms() -> List<Claimant> {
+  [
+    character("ann", "Storm", played: [1, 2]),
+    character("ben", "Storm"),
+    character("cho", "Storm", played: [500], alternatives: ["Gale"]),
+  ]
+}
+
+// `day` counts from the merge.
+fn request(number: Number, day: Int, id: Str, action: Action) -> Request {
+  Request { number, date: days_ago(-day), world: "north", id, action: Flat(action) }
+}
+
+fn free(name: Str) -> Action { :rename(Rename { name }) }
+fn paid(name: Str) -> Action { :rename(Rename { name, paid: true }) }
+
+fn Registry.ask(edit self, day: Int, id: Str, action: Action) -> Text {
+  @answer(request(@last_number + 1, day, id, action)).message
+}
+
+fn north(id: Str) -> Identity { Identity { kind: :character, world: "north", id } }
+fn Registry.of(self, id: Str) -> Entry { @find(north(id)) else panic("no such character") }
+
+fn yours(name: Str) -> Text { "\"{name}\" is now yours." }
+
+fn unavailable(name: Str) -> Text {
+  "\"{name}\" isn't available, because it or a name like it is in use or set aside."
+}
+
+test "a free rename is spent once, and only if it's granted" {
+  var registry = registry_of(storms())
+  before = registry.names()
+  expect registry.ask(0, "ben", free("X")) == `"X" is too short.`
+  expect registry.names() == before
+
+  expect registry.answer(request(7, 0, "ben", free("Thunder")))
+    == Answer { number: 7, player: "ben", granted: true, message: yours("Thunder") }
+  expect registry.of("ben") == Entry { claimant: north("ben"), player: "ben", name: "Thunder" }
+  expect registry.ask(0, "ben", free("X")) == "You have no free rename left."
+  expect registry.ask(0, "ann", free("Rain")) == "You have no free rename left."
+}
+
+test "a paid rename needs no free one, and spends none" {
+  var registry = registry_of(storms())
+  expect registry.ask(0, "ann", paid("Rain")) == yours("Rain")
+  expect registry.ask(0, "ben", paid("Storm2")) == yours("Storm2")
+  expect registry.names().map(entry => (entry.free_renames, entry.temporary))
+    == [(0, false), (1, false), (1, true)]
+}
+
+test "another's name isn't free, even if it's temporary" {
+  var registry = registry_of(storms())
+  name = each("St0rrn", "STORM3")
+  expect registry.ask(9999, "ben", free(name)) == unavailable(name)
+}
+
+test "a held name is kept from others through its last day" {
+  var registry = registry_of(storms())
+  expect registry.ask(180, "ben", free("Ga1e")) == unavailable("Ga1e")
+  expect registry.of("cho").held == Hold { name: "Gale", until: days_ago(-180) }
+  expect registry.ask(181, "ben", free("Ga1e")) == yours("Ga1e")
+  expect registry.of("cho").held is none
+}
+
+test "a granted rename ends the hold, and a refused one doesn't" {
+  var registry = registry_of(storms())
+  expect registry.ask(1, "cho", free("Storm")) == unavailable("Storm")
+  expect registry.ask(1, "ben", free("Gale")) == unavailable("Gale")
+  expect registry.ask(1, "cho", free("Squall")) == yours("Squall")
+  expect registry.ask(1, "ben", free("Gale")) == yours("Gale")
+}
+
+test "a name that's given up is set aside through the policy's days" {
+  days = each(0, 1, 30)
+  var registry = registry_of(storms(), Policy { set_aside_days: u32(days) })
+  expect registry.ask(5, "ann", paid("Rain")) == yours("Rain")
+  expect registry.ask(5 + days, "ben", free("Storm")) == unavailable("Storm")
+  expect registry.ask(6 + days, "ben", free("Storm")) == yours("Storm")
+}
+
+test "a name may be set aside beyond the year 9999" {
+  var registry = registry_of(storms(), Policy { set_aside_days: 4_294_967_295 })
+  expect registry.ask(0, "ann", paid("Rain")) == yours("Rain")
+  expect registry.ask(2_900_000, "ben", free("Storm")) == unavailable("Storm")
+}
+
+test "a new spelling of my own name stays mine" {
+  var registry = registry_of(storms())
+  expect registry.ask(0, "ann", paid("ST0RM")) == yours("ST0RM")
+  expect registry.ask(99, "ben", free("Storm")) == unavailable("Storm")
+}
+
+test "an invalid name is only for those whose old name matches it" {
+  formats = Formats { character: Format { min_length: 2, max_length: 16, allows_digits: false } }
+  wolves = [character("ann", "Fox"), character("ben", "W0lf"), character("cho", "Wolf")]
+  var registry = registry_of(wolves, Policy { formats })
+  expect registry.ask(0, "ben", free("Wolf")) == unavailable("Wolf")
+  expect registry.ask(0, "cho", paid("Rain")) == yours("Rain")
+  expect registry.ask(999, "ann", paid("Wolf")) == unavailable("Wolf")
+  expect registry.ask(999, each("ben", "cho"), paid("Wolf")) == yours("Wolf")
+}
+
+test "a request with a mistake fails, and changes nothing" {
+  var registry = registry_of(storms())
+  _ = registry.answer(request(5, 3, "ann", paid("Rain")))
+  before = copy registry
+  (number, day, id, mistake) = each(
+    (5, 4, "ben", Mistake.repeated_number),
+    (4, 4, "ben", Mistake.out_of_order),
+    (6, -1, "ben", Mistake.before_merge),
+    (6, 2, "ben", Mistake.before_earlier_request),
+    (6, 4, "zed", Mistake.unknown_claimant(north("zed"))),
+  )
+
+  expect registry.answer(request(number, day, id, free("Hail"))) fails BadRequest {
+    number,
+    mistake,
+  }
+
+  expect registry == before
+}
+
+test "a settlement that breaks the merge's rules is refused" {
+  merged = merge_of(storms())
+  var settlement = merge.settle(merged)
+  edit last = settlement.outcomes[2]
+  match each(0..5) {
+    0 => last.name = "St0rm"
+    1 => last.name = "Admin"
+    2 => last.held = Hold { name: "storm2", until: merge_date() }
+    3 => last.held = Hold { name: "X", until: merge_date() }
+    else => last.claimant = north("ann")
+  }
+
+  expect Registry.new(merged, settlement) fails WrongSettlement { .. }
+}

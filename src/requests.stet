@@ -1,0 +1,27 @@
+// What a player may ask for after the merge.
+import format { Flat }
+import json { Json }
+import time { Date }
+import ./claimants { Identity, Label }
+import ./rulebook { Kind }
+
+pub type Number = Int where it >= 1, "must be at least 1"
+
+pub data Request {
+  number: Number,
+  date: Date,
+  kind: Kind = :character,
+  world: Label,
+  id: Label,
+  action: Flat<Action>,  // In JSON, its fields are beside the others.
+}
+
+pub type Action = rename(Rename)
+
+// A paid rename needs no free one, and spends none.
+pub data Rename { name: Text, paid: Bool = false }
+
+pub Request is Json
+pub Action is Json { tag = :member("action") }
+
+pub fn Request.claimant(self) -> Identity { Identity { kind: @kind, world: @world, id: @id } }
