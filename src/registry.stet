@@ -137,6 +137,7 @@ pub fn Registry.answer(edit self, request: Request) -> Answer {
 
   position = @positions[request.claimant()]
   verdict = match request.action.value {
+    :take_held => @take_held(position)
     :rename(rename) => @rename(position, rename)
   }
 
@@ -158,14 +159,26 @@ fn Registry.mistake_in(self, request: Request) -> Mistake? {
   if @positions.has(claimant) { none } else { :unknown_claimant(claimant) }
 }
 
-type Verdict = granted(Text) | refused(Text, Refusal) | no_free_rename
+type Verdict = granted(Text) | refused(Text, Refusal) | no_hold | no_free_rename
 
 fn Verdict.message(self) -> Text {
   match self {
     :granted(name) => "{quoted(name)} is now yours."
     :refused(name, refusal) => "{quoted(name)} {describe_refusal(refusal)}."
+    :no_hold => "No name is held for you."
     :no_free_rename => "You have no free rename left."
   }
+}
+
+// While a hold lasts, nobody else can get its name, so only a late return can be refused.
+fn Registry.take_held(edit self, position: Position) -> Verdict {
+  hold = @entries[position].held.take() else return :no_hold
+  if @refusal(position, @entries[position].claimant.kind, hold.name) is some(refusal) {
+    return :refused(hold.name, refusal)
+  }
+
+  @change_name(position, hold.name)
+  :granted(hold.name)
 }
 
 fn Registry.rename(edit self, position: Position, rename: Rename) -> Verdict {

@@ -118,6 +118,42 @@ test "an invalid name is only for those whose old name matches it" {
   expect registry.ask(999, each("ben", "cho"), paid("Wolf")) == yours("Wolf")
 }
 
+test "a return takes the held name, and spends no rename" {
+  var registry = registry_of(storms())
+  day = each(0, 180, 181)
+  expect registry.ask(day, "cho", :take_held) == yours("Gale")
+  expect registry.of("cho")
+    == Entry { claimant: north("cho"), player: "cho", name: "Gale", free_renames: 1 }
+  expect registry.ask(day, "cho", :take_held) == "No name is held for you."
+  expect registry.ask(day + 30, "ben", free("Storm3")) == unavailable("Storm3")
+  expect registry.ask(day + 31, "ben", free("Storm3")) == yours("Storm3")
+}
+
+test "a late return is refused if the name is in use or set aside, and the hold is gone" {
+  var registry = registry_of(storms())
+  expect registry.ask(181, "ben", free("GALE")) == yours("GALE")
+  if each(false, true) {
+    expect registry.ask(181, "ben", paid("Hail")) == yours("Hail")
+  }
+
+  expect registry.ask(211, "cho", :take_held) == unavailable("Gale")
+  expect registry.ask(999, "cho", :take_held) == "No name is held for you."
+  expect registry.of("cho").name == "Storm3" and registry.of("cho").temporary
+}
+
+test "a late holder's rename doesn't free the name that another has taken" {
+  var registry = registry_of(storms())
+  expect registry.ask(181, "ben", free("Gale")) == yours("Gale")
+  expect registry.ask(181, "cho", free("Squall")) == yours("Squall")
+  expect registry.ask(999, "ann", paid("Gale")) == unavailable("Gale")
+}
+
+test "there's no return without a hold, or after a rename" {
+  var registry = registry_of(storms())
+  expect registry.ask(0, "cho", paid("Squall")) == yours("Squall")
+  expect registry.ask(0, each("ann", "ben", "cho"), :take_held) == "No name is held for you."
+}
+
 test "a request with a mistake fails, and changes nothing" {
   var registry = registry_of(storms())
   _ = registry.answer(request(5, 3, "ann", paid("Rain")))

@@ -16,12 +16,16 @@ pub data Request {
   action: Flat<Action>,  // In JSON, its fields are beside the others.
 }
 
-pub type Action = rename(Rename)
+pub type Action = take_held | rename(Rename)
 
 // A paid rename needs no free one, and spends none.
 pub data Rename { name: Text, paid: Bool = false }
 
 pub Request is Json
-pub Action is Json { tag = :member("action") }
+
+pub Action is Json {
+  tag = :member("action")
+  take_held as "return"
+}
 
 pub fn Request.claimant(self) -> Identity { Identity { kind: @kind, world: @world, id: @id } }
