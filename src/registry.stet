@@ -5,7 +5,7 @@ import ./claimants { Identity }
 import ./look_alikes { Key }
 import ./merge { Merge, Settlement }
 import ./outcomes { Hold, Outcome, describe_refusal, quoted }
-import ./requests { Number, Rename, Request }
+import ./requests { Create, Number, Rename, Request }
 import ./rulebook { Kind, Rulebook }
 
 // Like an outcome, this holds nothing about any other claimant.
@@ -49,6 +49,7 @@ pub type Mistake =
   | before_merge
   | before_earlier_request
   | unknown_claimant(Identity)
+  | claimant_exists(Identity)
 
 BadRequest is Shown {
   fn text(self) -> Text {
@@ -58,6 +59,7 @@ BadRequest is Shown {
       :before_merge => "has a date that's before the merge"
       :before_earlier_request => "has a date that's before that of a lower number"
       :unknown_claimant(claimant) => "is for {claimant}, which doesn't exist"
+      :claimant_exists(claimant) => "creates {claimant}, which exists already"
     }
   }
 }
@@ -115,7 +117,8 @@ fn Registry.unused_key(self, claimant: Identity, name: Str) -> Key {
   key
 }
 
-// Returns every claimant as of the latest request, in the order of the merge's outcomes.
+// Returns every claimant as of the latest request, in the order of the merge's outcomes and then of
+// creation.
 pub fn Registry.names(self) -> List<Entry> { @entries.map(entry => entry.as_of(@today)) }
 
 // Returns one claimant as of the latest request, or none if it doesn't exist.
@@ -135,18 +138,24 @@ pub fn Registry.answer(edit self, request: Request) -> Answer {
   @last_number = request.number
   @today = request.date
 
-  position = @positions[request.claimant()]
+  claimant = request.claimant()
   verdict = match request.action.value {
-    :take_held => @take_held(position)
-    :rename(rename) => @rename(position, rename)
+    :take_held => @take_held(@positions[claimant])
+    :rename(rename) => @rename(@positions[claimant], rename)
+    :create(create) => @create(claimant, create)
   }
 
   Answer {
     number: request.number,
-    player: @entries[position].player,
+    player: @player_of(request),
     granted: verdict is :granted(_),
     message: verdict.message(),
   }
+}
+
+fn Registry.player_of(self, request: Request) -> Text {
+  if request.action.value is :create(create) { return create.player }
+  @entries[@positions[request.claimant()]].player
 }
 
 fn Registry.mistake_in(self, request: Request) -> Mistake? {
@@ -156,7 +165,12 @@ fn Registry.mistake_in(self, request: Request) -> Mistake? {
   if request.date < @today { return :before_earlier_request }
 
   claimant = request.claimant()
-  if @positions.has(claimant) { none } else { :unknown_claimant(claimant) }
+  exists = @positions.has(claimant)
+  if request.action.value is :create(_) {
+    if exists { :claimant_exists(claimant) } else { none }
+  } else {
+    if exists { none } else { :unknown_claimant(claimant) }
+  }
 }
 
 type Verdict = granted(Text) | refused(Text, Refusal) | no_hold | no_free_rename
@@ -190,6 +204,19 @@ fn Registry.rename(edit self, position: Position, rename: Rename) -> Verdict {
   @change_name(position, rename.name)
   if not rename.paid { @entries[position].free_renames -= 1 }
   :granted(rename.name)
+}
+
+fn Registry.create(edit self, claimant: Identity, create: Create) -> Verdict {
+  // Nobody has this position yet, so no name counts as the asker's own.
+  position = @entries.size
+  if @refusal(position, claimant.kind, create.name) is some(refusal) {
+    return :refused(create.name, refusal)
+  }
+
+  @tenures[@rules.key(create.name)] = Tenure { owner: position }
+  @positions[claimant] = position
+  @entries.push(Entry { claimant, player: create.player, name: create.name })
+  :granted(create.name)
 }
 
 fn Registry.change_name(edit self, position: Position, name: Str) {

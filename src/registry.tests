@@ -1,5 +1,5 @@
 import format { Flat }
-import ./claimants { Claimant }
+import ./claimants { Claimant, Label }
 import ./helpers { character, days_ago, merge_date }
 import ./merge { Policy }
 import ./requests { Action }
@@ -31,6 +31,7 @@ fn request(number: Number, day: Int, id: Str, action: Action) -> Request {
 
 fn free(name: Str) -> Action { :rename(Rename { name }) }
 fn paid(name: Str) -> Action { :rename(Rename { name, paid: true }) }
+fn create(name: Str, player: Label = "eve") -> Action { :create(Create { name, player }) }
 
 fn Registry.ask(edit self, day: Int, id: Str, action: Action) -> Text {
   @answer(request(@last_number + 1, day, id, action)).message
@@ -152,6 +153,40 @@ test "there's no return without a hold, or after a rename" {
   var registry = registry_of(storms())
   expect registry.ask(0, "cho", paid("Squall")) == yours("Squall")
   expect registry.ask(0, each("ann", "ben", "cho"), :take_held) == "No name is held for you."
+}
+
+test "a refused create adds nobody, and may be tried again" {
+  var registry = registry_of(storms())
+  expect registry.answer(request(1, 0, "new", create("Gale", "fay")))
+    == Answer { number: 1, player: "fay", granted: false, message: unavailable("Gale") }
+  expect registry.find(north("new")) is none
+
+  expect registry.ask(0, "new", create("Hail")) == yours("Hail")
+  expect registry.names().last() == Entry { claimant: north("new"), player: "eve", name: "Hail" }
+  expect registry.ask(0, "ben", free("HAIL")) == unavailable("HAIL")
+  expect registry.ask(0, "new", free("Sleet")) == "You have no free rename left."
+  expect registry.answer(request(9, 0, "new", paid("Sleet")))
+    == Answer { number: 9, player: "eve", granted: true, message: yours("Sleet") }
+}
+
+test "a new guild may have a character's id, and has a guild's format" {
+  var registry = registry_of(storms())
+  expect registry.ask(0, "new", create("Red Fox"))
+    == `"Red Fox" has a character that names can't have.`
+  expect registry.answer(Request {
+    ..request(2, 0, "ann", create("Red Fox")),
+    kind: :guild,
+  }).granted
+}
+
+test "a create of a claimant that exists fails, whatever the name" {
+  var registry = registry_of(storms())
+  expect registry.ask(0, "new", create("Hail")) == yours("Hail")
+  id = each("ann", "new")
+  expect registry.ask(0, id, create(each("Sleet", "X"))) fails BadRequest {
+    number: 2,
+    mistake: :claimant_exists(north(id)),
+  }
 }
 
 test "a request with a mistake fails, and changes nothing" {

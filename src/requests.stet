@@ -16,10 +16,12 @@ pub data Request {
   action: Flat<Action>,  // In JSON, its fields are beside the others.
 }
 
-pub type Action = take_held | rename(Rename)
+pub type Action = take_held | rename(Rename) | create(Create)
 
 // A paid rename needs no free one, and spends none.
 pub data Rename { name: Text, paid: Bool = false }
+
+pub data Create { name: Text, player: Label }
 
 pub Request is Json
 
