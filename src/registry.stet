@@ -132,6 +132,23 @@ fn Entry.as_of(self, day: Date) -> Entry {
 
 fn Entry.has_hold_on(self, day: Date) -> Bool { @held is some(hold) and day <= hold.until }
 
+// Decides requests by number. A failure names the lowest number that has a mistake, and leaves the
+// requests before that one decided.
+pub fn Registry.answer_all(edit self, requests: [Request]) -> List<Answer> {
+  ordered = requests.sorted_by(request => request.number)
+  var answers = List<Answer>()
+  for at, request in ordered {
+    // Neither of a pair is looked at, or their order in the list could choose the mistake.
+    if ordered.get(at + 1)?.number == request.number {
+      fail BadRequest { number: request.number, mistake: :repeated_number }
+    }
+
+    answers.push(@answer(request))
+  }
+
+  answers
+}
+
 // Decides a request, whose number has to be higher than the last. If it fails, nothing changes.
 pub fn Registry.answer(edit self, request: Request) -> Answer {
   if @mistake_in(request) is some(mistake) { fail BadRequest { number: request.number, mistake } }

@@ -209,6 +209,41 @@ test "a request with a mistake fails, and changes nothing" {
   expect registry == before
 }
 
+test "a list is decided by number, and not by its order or by rank" {
+  var registry = registry_of(storms())
+  answers =
+    registry.answer_all([request(10, 0, "ann", paid("Hail")), request(9, 0, "cho", free("Hail"))])
+  expect answers.map(answer => (answer.number, answer.granted)) == [(9, true), (10, false)]
+}
+
+fn mistake_of(requests: [Request]) -> Text? {
+  var registry = registry_of(storms())
+  _ = registry.answer_all(requests) catch mistake { return "{mistake}" }
+  none
+}
+
+test "a list is refused for its lowest number with a mistake, in either order" {
+  sound: List<Request> = [request(2, 5, "ann", paid("Rain")), request(8, 5, "new", create("Hail"))]
+  later: List<Request> = [request(20, 5, "ann", :take_held), request(20, -1, "zed", :take_held)]
+  (bad, words) = each(
+    (request(2, -1, "zed", :take_held), "request 2 is listed more than once"),
+    (request(1, -1, "ben", :take_held), "request 1 has a date that's before the merge"),
+    (request(3, 4, "ben", :take_held), "request 3 has a date that's before that of a lower number"),
+    (
+      request(7, 5, "new", :take_held),
+      "request 7 is for character new of north, which doesn't exist",
+    ),
+    (
+      request(9, 5, "new", create("Fog")),
+      "request 9 creates character new of north, which exists already",
+    ),
+  )
+
+  all = later + sound + [bad]
+  expect mistake_of(sound) is none
+  expect mistake_of(all) == words and mistake_of(all.reversed()) == words
+}
+
 test "a settlement that breaks the merge's rules is refused" {
   merged = merge_of(storms())
   var settlement = merge.settle(merged)
