@@ -1,36 +1,54 @@
-// merge-names [FILE] [--player ID]
+// merge-names [FILE] [--requests FILE] [--player ID]
 //
-// Reads a merge as JSON, and prints its settlement, or one player's explanations.
+// Reads a merge as JSON, and prints its settlement, or one player's explanations. Given the
+// requests since the merge, it prints the answers to those instead.
 import cli
 import io
 import json
 import system
 import ./merge { Merge, Settlement }
+import ./registry { Registry, Report }
+import ./requests { Request }
 
 // Decides who keeps each name when game worlds merge. Reads standard input if there's no FILE.
 data Options {
   file: cli.File?,
-  player: Text?,  // print only the explanations for this player, as text
+  requests: cli.File?,  // answer this JSON list of returns, renames and new names since the merge
+  player: Text?,        // print only the explanations or answers for this player, as text
 }
 
-Options is cli.Cli { file as "FILE", player as "--player ID" }
+Options is cli.Cli {
+  file as "FILE", requests as "--requests FILE", player as "--player ID"
+}
 
 // The ways that a run can fail. Each one holds the message for the user.
 type Failure = refused(Text) | read_failed(Text) | write_failed(Text)
 
 fn run(options: Options) {
-  // With --player, nothing is printed but that player's explanations.
-  claim if succeeds and options.player is some(player) {
+  // With --player, nothing is printed but that player's explanations, or else their answers.
+  claim if succeeds and options.requests is none and options.player is some(player) {
     any merge.settle(_) returned settlement { io.printed() == own_explanations(settlement, player) }
+  }
+
+  claim if succeeds and options.requests is not none and options.player is some(player) {
+    any answer_requests(_, _) returned report { io.printed() == own_answers(report, player) }
   }
 
   claim if fails :refused(_) | :read_failed(_) { io.printed() == "" }
 
-  request = read_merge(options.file)
-  settlement = merge.settle(request) catch e { fail Failure.refused("{e}") }
-  output = match options.player {
-    some(player) => explanations_for(settlement, player)
-    none => json.pretty(json.encode(settlement)) + "\n"
+  merged = read_merge(options.file)
+  output = if options.requests is some(file) {
+    report = answer_requests(merged, read_requests(file))
+    match options.player {
+      some(player) => answers_for(report, player)
+      none => json.pretty(json.encode(report)) + "\n"
+    }
+  } else {
+    settlement = merge.settle(merged) catch e { fail Failure.refused("{e}") }
+    match options.player {
+      some(player) => explanations_for(settlement, player)
+      none => json.pretty(json.encode(settlement)) + "\n"
+    }
   }
 
   io.write_stdout(output) catch e { fail Failure.write_failed("the output is incomplete: {e}") }
@@ -41,6 +59,21 @@ fn read_merge(file: cli.File?) -> Merge {
 
   // Unknown fields are refused, since a misspelled "alternatives" would cost a player their name.
   json.decode_strict<Merge>(input) catch e { fail Failure.refused("bad input: {e}") }
+}
+
+fn read_requests(file: cli.File) -> List<Request> {
+  input = io.read(file.path()) catch e { fail Failure.read_failed("{e}") }
+  json.decode_strict<List<Request>>(input) catch e { fail Failure.refused("bad requests: {e}") }
+}
+
+fn answer_requests(merged: Merge, requests: [Request]) -> Report {
+  {
+    var registry = Registry.new(merged, merge.settle(merged))
+    answers = registry.answer_all(requests)
+    Report { answers, names: registry.names() }
+  } catch e {
+    fail Failure.refused("{e}")
+  }
 }
 
 fn explanations_for(settlement: Settlement, player: Str) -> Text {
@@ -60,6 +93,28 @@ spec fn own_explanations(settlement: Settlement, player: Str) -> [u8] {
     .filter(outcome => outcome.player == player)
     .filter_map(outcome => if outcome.explanation is some(text) { text + "\n" } else { none })
     .join("\n")
+}
+
+fn answers_for(report: Report, player: Str) -> Text {
+  claim fails
+    == (report.answers.all(answer => answer.player != player)
+      and report.names.all(entry => entry.player != player))
+  claim if succeeds { result == own_answers(report, player) }
+
+  // A player whose only create was refused has an answer, but no name.
+  own = report.answers.filter(answer => answer.player == player)
+  if own.is_empty() and not report.names.any(entry => entry.player == player) {
+    fail Failure.refused("{player} has no character or guild in this merge or its requests")
+  }
+
+  own.map(answer => "Request {answer.number}: {answer.message}\n").join("")
+}
+
+spec fn own_answers(report: Report, player: Str) -> [u8] {
+  report.answers
+    .filter(answer => answer.player == player)
+    .map(answer => "Request {answer.number}: " + answer.message + "\n")
+    .join("")
 }
 
 // Prints the message on standard error, with any control characters escaped, and returns the code.

@@ -361,3 +361,255 @@ test "--player prints the same, whoever the others are and whenever they played"
       == expected
   })
 }
+
+// The tests below are of --requests.
+
+// Four players who all had the name Storm, the strongest claim first.
+const storms: List<Text> = [
+  storm("north", "ann", `"played": ["2027-01-06", "2027-01-07"]`),
+  storm("south", "ben", `"played": ["2027-01-07"]`),
+  storm("east", "cho", `"played": ["2024-08-30"], "alternatives": ["Gale"]`),
+  storm("west", "dev", `"played": ["2023-05-01"], "alternatives": ["Tempest"]`),
+]
+
+fn storm(world: Str, player: Str, fields: Str) -> Text {
+  """
+    \{"world": "{world}", "id": "1", "player": "{player}", "name": "Storm",
+     "created": "2020-01-01", {fields}}
+    """
+}
+
+// `claimant` is a world and an id, as in "north 1".
+fn event(number: Int, date: Str, action: Str, claimant: Str, fields: Str = "") -> Text {
+  [world, id] = claimant.words().list() else panic("that's a world and an id")
+  more = if fields.is_empty() { "" } else { ", {fields}" }
+  """
+    \{"number": {number}, "date": "{date}", "action": "{action}",
+     "world": "{world}", "id": "{id}"{more}}
+    """
+}
+
+fn run_requests(
+  claimants: [Text],
+  events: [Text],
+  options: Str = "",
+  policy: Str = "",
+) -> CommandResult {
+  settings = `"reserved": ["Admin"], "look_alikes": [["o", "0"], ["l", "1"], ["m", "rn"]], `
+    + `"policy": {`
+    + policy
+    + "}, "
+  var result = CommandResult {}
+  list = "[" + events.join(", ") + "]"
+  scenarios.run(main, autostart: false, files: [("requests.json", list)], () => {
+    result =
+      run_command("--requests requests.json {options}", input: merge_json(claimants, settings))
+  })
+
+  result
+}
+
+// Puts each answer, and each name, on a line.
+fn summary(result: CommandResult) -> Text {
+  report = json.decode_strict<Report>(result.stdout)
+  answers = report.answers.map(answer => "{answer.number} {answer.granted} {answer.message}")
+  names = report.names.map(entry => {
+    who = "{entry.claimant.kind.name} {entry.claimant.world} {entry.claimant.id} {entry.player}"
+    held = entry.held.map(hold => " {hold.name} {hold.until}") else ""
+    "{who} {entry.name} {entry.temporary} {entry.free_renames}{held}"
+  })
+
+  (answers + names).join("\n")
+}
+
+test "requests are answered by number, and followed by everyone's names" with scenarios {
+  events: List<Text> = [
+    event(30, "2027-07-07", "return", "east 1"),
+    event(10, "2027-01-09", "rename", "south 1", `"name": "Ga1e"`),
+    event(20, "2027-01-09", "rename", "south 1", `"name": "Thunder"`),
+    event(
+      25,
+      "2027-02-01",
+      "create",
+      "north 2",
+      `"name": "Night Watch", "kind": "guild", "player": "eve"`,
+    ),
+  ]
+  expect summary(run_requests(storms, events)) == """
+    10 false "Ga1e" isn't available, because it or a name like it is in use or set aside.
+    20 true "Thunder" is now yours.
+    25 true "Night Watch" is now yours.
+    30 true "Gale" is now yours.
+    character north 1 ann Storm false 0
+    character south 1 ben Thunder false 0
+    character east 1 cho Gale false 1
+    character west 1 dev Storm4 true 1 Tempest 2027-07-07
+    guild north 2 eve Night Watch false 0
+    """
+}
+
+test "a player sees only their own answers" with scenarios {
+  events: List<Text> = [
+    event(1, "2027-01-08", "rename", "south 1", `"name": "X"`),
+    event(2, "2027-01-08", "rename", "south 1", `"name": "Adrnin"`),
+    event(3, "2027-01-08", "rename", "south 1", `"name": "St0rm3"`),
+    event(4, "2027-01-08", "rename", "south 1", `"name": "Red\nFox"`),
+    event(5, "2027-01-09", "rename", "south 1", `"name": "Thunder"`),
+    event(6, "2027-01-09", "rename", "south 1", `"name": "X"`),
+    event(7, "2027-01-10", "rename", "south 1", `"name": "THUNDER", "paid": true`),
+    event(8, "2027-01-10", "return", "south 1"),
+    event(9, "2027-01-10", "rename", "north 1", `"name": "Rain"`),
+  ]
+  expect run_requests(storms[..3], events, "--player ben").stdout == """
+    Request 1: "X" is too short.
+    Request 2: "Adrnin" is reserved, or looks like a reserved name.
+    Request 3: "St0rm3" isn't available, because it or a name like it is in use or set aside.
+    Request 4: "Red\u{fffd}Fox" has a character that names can't have.
+    Request 5: "Thunder" is now yours.
+    Request 6: You have no free rename left.
+    Request 7: "THUNDER" is now yours.
+    Request 8: No name is held for you.
+
+    """
+}
+
+test "a late return works only if the name is still free" with scenarios {
+  events: List<Text> = [
+    event(1, "2027-01-18", "create", "north 2", `"name": "Tempest", "player": "eve"`),
+    event(2, "2027-01-19", "create", "north 2", `"name": "GALE", "player": "eve"`),
+    event(3, "2027-03-01", "return", "east 1"),
+    event(4, "2027-03-01", "return", "west 1"),
+    event(5, "2027-03-02", "return", "east 1"),
+    event(6, "2027-03-02", "rename", "west 1", `"name": "Squall"`),
+  ]
+  claimants = [storms[0], storms[2], storms[3].replace("dev", "cho")]
+  expect run_requests(claimants, events, "--player cho", `"hold_days": 10`).stdout == """
+    Request 3: "Gale" isn't available, because it or a name like it is in use or set aside.
+    Request 4: "Tempest" is now yours.
+    Request 5: No name is held for you.
+    Request 6: "Squall" is now yours.
+
+    """
+}
+
+test "a name that's given up is kept for its owner for 30 days" with scenarios {
+  events: List<Text> = [
+    event(1, "2027-02-01", "rename", "north 1", `"name": "Rain", "paid": true`),
+    event(2, "2027-02-02", "rename", "south 1", `"name": "Storm"`),
+    event(3, "2027-02-10", "rename", "north 1", `"name": "Storm", "paid": true`),
+    event(4, "2027-03-12", "rename", "south 1", `"name": "Rain"`),
+    event(5, "2027-03-13", "rename", "south 1", `"name": "Rain"`),
+  ]
+  expect run_requests(storms[..2], events, "--player ben").stdout == """
+    Request 2: "Storm" isn't available, because it or a name like it is in use or set aside.
+    Request 4: "Rain" isn't available, because it or a name like it is in use or set aside.
+    Request 5: "Rain" is now yours.
+
+    """
+}
+
+test "with no days set aside, a name is free on the next day" with scenarios {
+  events: List<Text> = [
+    event(1, "2027-01-10", "rename", "east 1", `"name": "Squall"`),
+    event(2, "2027-01-10", "create", "north 2", `"name": "Storm2", "player": "eve"`),
+    event(3, "2027-01-10", "create", "north 2", `"name": "Gale", "player": "eve"`),
+    event(4, "2027-01-11", "rename", "north 2", `"name": "Storm2", "paid": true`),
+    event(5, "2027-01-19", "return", "east 1"),
+  ]
+  policy = `"hold_days": 10, "set_aside_days": 0`
+  expect summary(run_requests([storms[0], storms[2], storms[3]], events, policy: policy)) == """
+    1 true "Squall" is now yours.
+    2 false "Storm2" isn't available, because it or a name like it is in use or set aside.
+    3 true "Gale" is now yours.
+    4 true "Storm2" is now yours.
+    5 false No name is held for you.
+    character north 1 ann Storm false 0
+    character east 1 cho Squall false 0
+    character west 1 dev Storm3 true 1
+    character north 2 eve Storm2 false 0
+    """
+}
+
+test "a name that was invalid is kept for its owner" with scenarios {
+  claimants = [
+    storm("north", "ann", `"played": ["2027-01-07"]`).replace("Storm", "Red Fox"),
+    storm("north", "ben", `"played": ["2027-01-07"]`)
+      .replace("Storm", "W0lf")
+      .replace(`"1"`, `"2"`),
+  ]
+  events: List<Text> = [
+    event(1, "2028-01-01", "create", "north 3", `"name": "Wolf", "player": "eve"`),
+    event(
+      2,
+      "2028-01-01",
+      "create",
+      "north 3",
+      `"name": "Red Fox", "kind": "guild", "player": "eve"`,
+    ),
+    event(3, "2028-01-02", "rename", "north 2", `"name": "Wolf"`),
+  ]
+  policy = `"formats": {"character": {"min_length": 2, "max_length": 16, "allows_digits": false}}`
+  expect summary(run_requests(claimants, events, policy: policy)) == """
+    1 false "Wolf" isn't available, because it or a name like it is in use or set aside.
+    2 false "Red Fox" isn't available, because it or a name like it is in use or set aside.
+    3 true "Wolf" is now yours.
+    character north 1 ann Playerb true 1
+    character north 2 ben Wolf false 0
+    """
+}
+
+test "a player is known from the merge, or from a create that was refused" with scenarios {
+  events: List<Text> = [
+    event(7, "2027-01-09", "create", "north 2", `"name": "St0rrn", "player": "eve"`),
+  ]
+  expect run_requests(storms[..1], events, "--player eve").stdout == """
+    Request 7: "St0rrn" isn't available, because it or a name like it is in use or set aside.
+
+    """
+  expect run_requests(storms[..1], events, "--player ann") == CommandResult {}
+  expect run_requests(storms[..1], events, "--player ev")
+    == refusal("ev has no character or guild in this merge or its requests")
+}
+
+test "the run is refused for the lowest number with a mistake" with scenarios {
+  events: List<Text> = [
+    event(963, "2027-01-01", "return", "north 1"),
+    event(1, "2027-01-09", "create", "north 2", `"name": "Storm", "player": "eve"`),
+    event(845, "2027-01-10", "rename", "north 2", `"name": "Rain", "paid": true`),
+  ]
+  expect run_requests(storms[..1], events, each("", "--player ann"))
+    == refusal("request 845 is for character 2 of north, which doesn't exist")
+}
+
+test "a request with a wrong, missing or foreign field refuses the run" with scenarios {
+  rename = event(1, "2027-01-09", "rename", "north 1", `"name": "Rain"`)
+  create = event(1, "2027-01-09", "create", "north 2", `"name": "Rain", "player": "eve"`)
+  back = event(1, "2027-01-09", "return", "north 1")
+  for sound in [rename, create, back] { expect run_requests(storms, [sound]).exit_code == 0 }
+
+  bad = each(
+    rename.replace("}", `, "player": "ann"}`),
+    rename.replace("}", `, "payed": true}`),
+    rename.replace(`, "name": "Rain"`, ""),
+    rename.replace(`"number": 1`, `"number": 0`),
+    rename.replace(`"number": 1`, `"number": 1.5`),
+    create.replace("}", `, "paid": false}`),
+    create.replace(`, "player": "eve"`, ""),
+    create.replace("eve", ""),
+    back.replace("}", `, "name": "Gale"}`),
+    back.replace("}", `, "paid": false}`),
+    back.replace("return", "take_held"),
+    back.replace(`"date": "2027-01-09", `, ""),
+  )
+
+  result = run_requests(storms, [bad])
+  expect result.exit_code == 1 and result.stdout == ""
+  expect result.stderr.starts_with(`merge-names: bad requests: "[0]`)
+}
+
+test "with no requests, the names are the merge's" with scenarios {
+  expect summary(run_requests([storms[0], storms[2]], [], policy: `"hold_days": 0`)) == """
+    character north 1 ann Storm false 0
+    character east 1 cho Storm2 true 1 Gale 2027-01-08
+    """
+}

@@ -1,4 +1,5 @@
 // Keeps track of names after the merge, and answers requests for them one at a time.
+import json { Json }
 import time { Date }
 import ./allocation { Refusal }
 import ./claimants { Identity }
@@ -9,7 +10,7 @@ import ./requests { Create, Number, Rename, Request }
 import ./rulebook { Kind, Rulebook }
 
 // Like an outcome, this holds nothing about any other claimant.
-pub data Answer { number: Number, player: Text, granted: Bool, message: Text }
+pub data Answer { number: Number, player: Text = "", granted: Bool, message: Text }
 
 pub data Entry {
   claimant: Identity,
@@ -19,6 +20,11 @@ pub data Entry {
   free_renames: Int = 0,
   held: Hold? = none,
 }
+
+pub data Report { answers: List<Answer>, names: List<Entry> }
+
+pub Answer is Json { skip player }
+pub Report is Json
 
 pub type Registry {
   rules: Rulebook,

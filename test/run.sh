@@ -47,6 +47,25 @@ actual=$(grep -v '"explanation"' out | tr -d ' \n' | sed 's/,}/}/')
 expect_exit 0 "$PROGRAM" merge.json --player ben
 expect_text out '"Rob" is held for you through 2027-07-07'
 
+cat > requests.json <<'JSON'
+[{"number": 1, "date": "2027-01-09", "action": "rename", "world": "north", "id": "1", "name": "Al"}]
+JSON
+
+cat > expected <<'JSON'
+{"answers":[{"number":1,"granted":false,"message":"You have no free rename left."}],
+ "names":[
+  {"claimant":{"kind":"character","world":"north","id":"1"},"player":"ann",
+   "name":"Bob","temporary":false,"free_renames":0},
+  {"claimant":{"kind":"character","world":"south","id":"1"},"player":"ben",
+   "name":"B0b2","temporary":true,"free_renames":1,"held":{"name":"Rob","until":"2027-07-07"}}]}
+JSON
+
+expect_exit 0 "$PROGRAM" merge.json --requests requests.json
+[ "$(tr -d ' \n' < out)" = "$(tr -d ' \n' < expected)" ] || { echo "unexpected: $(cat out)"; exit 1; }
+
+expect_exit 2 "$PROGRAM" merge.json --requests missing
+expect_text err 'no such file or folder'
+
 echo '{}' > empty.json
 expect_exit 1 "$PROGRAM" empty.json
 expect_text err 'bad input'
