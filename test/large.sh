@@ -1,7 +1,8 @@
 #!/bin/sh
 # Settles a large merge with the built program, $PROGRAM, and checks that no two names match. A
 # third of the claimants have one name, and a third have long names that differ only at the end, so
-# their temporary names collide. An argument sets the number of claimants.
+# their temporary names collide. Then it answers as many requests. An argument sets the number of
+# claimants.
 set -eu
 count=${1:-150000}
 
@@ -33,3 +34,28 @@ held=$(grep -c '"held"' outcomes || true)
 [ -z "$(sort keys | uniq -d)" ] || { echo "two names match"; exit 1; }
 [ -z "$(grep '"name": "[^"]\{17,\}"' outcomes)" ] || { echo "a name is too long"; exit 1; }
 [ "$(grep -c '"name": "Hero' outcomes)" -eq $((count / 3)) ] || { echo "a Hero is lost"; exit 1; }
+
+# One request for each claimant, the highest number first. The Storms return, the Shadowwalks rename
+# and the Heroes' players create, and pairs of them ask for names that match.
+awk -v count="$count" 'BEGIN {
+  print "["
+  for (i = count - 1; i >= 0; i--) {
+    printf "{\"number\":%d,\"date\":\"2027-%02d-15\",", i + 1, 1 + int(12 * i / count)
+    printf "\"world\":\"%s\",\"id\":\"%d\",", i % 3 == 2 ? "new" : "w" i % 7, i
+    if (i % 3 == 0) printf "\"action\":\"return\""
+    else if (i % 3 == 1) printf "\"action\":\"rename\",\"paid\":true,\"name\":\"Fog%d\"", i / 3
+    else printf "\"action\":\"create\",\"player\":\"p%d\",\"name\":\"F0G%d\"", i, i % 2 ? i / 3 : count + i
+    print i ? "}," : "}"
+  }
+  print "]"
+}' > requests.json
+
+"$PROGRAM" merge.json --requests requests.json > out
+
+sed -n 's/^ *"name": "\(.*\)",$/\1/p' out | tr 'A-Z01' 'a-zol' | sed 's/m/rn/g' > keys
+created=$(((count + 3) / 6))
+
+[ "$(grep -c '"granted"' out)" -eq "$count" ] || { echo "not every request is answered"; exit 1; }
+[ "$(grep -c '"name": "Fog' out)" -eq $(((count + 1) / 3)) ] || { echo "a rename is lost"; exit 1; }
+[ "$(wc -l < keys)" -eq $((count + created)) ] || { echo "the wrong number of names"; exit 1; }
+[ -z "$(sort keys | uniq -d)" ] || { echo "two names match after the requests"; exit 1; }
