@@ -1,4 +1,7 @@
 // Keeps track of names after the merge, and answers requests for them one at a time.
+// What it guarantees is in registry_promises.stet.
+part registry_promises
+
 import json { Json }
 import time { Date }
 import ./allocation { Refusal }
@@ -39,6 +42,28 @@ pub type Registry {
   old_keys: List<Key> = [],              // Of the names that went into the merge, by position.
   invalid: Set<Key> = Set(),             // Those of them that weren't allowed.
 }
+  claim every claimant, position in @positions {
+    position < @entries.size and @entries[position].claimant == claimant
+  }
+
+  claim every _, holder in @held_for { holder < @entries.size }
+
+  // Every name is allowed, and is the only one with its key.
+  claim every i, entry in @entries {
+    @rules.fault(entry.claimant.kind, entry.name) is none
+      and @tenures.get(@rules.key(entry.name)) is some(tenure)
+      and tenure.owner == i
+      and tenure.given_up is none
+  }
+
+  // A held name is allowed, and nobody has had it as long as the hold lasts.
+  claim every i, entry in @entries {
+    if entry.held is some(hold) {
+      @rules.fault(entry.claimant.kind, hold.name) is none
+        and @held_for.get(@rules.key(hold.name)) == i
+        and (@today > hold.until or not @tenures.has(@rules.key(hold.name)))
+    }
+  }
 
 // An index into `entries`.
 type Position = Size
@@ -81,6 +106,15 @@ WrongSettlement is Shown {
 // Starts from what `settle` returned for this merge. A settlement may have been saved and read
 // back, so it's refused if a claimant is repeated, or a name isn't allowed or matches another.
 pub fn Registry.new(merge: Merge, settlement: Settlement) -> Registry {
+  claim if succeeds {
+    identical(result.rules, merge.rulebook()) and result.today == merge.date
+  }
+
+  claim if succeeds {
+    result.entries.size == settlement.outcomes.size
+      and every i, one in settlement.outcomes { result.starts_with(i, one) }
+  }
+
   var registry = Registry {
     rules: merge.rulebook(),
     set_aside_days: merge.policy.set_aside_days,
@@ -88,11 +122,26 @@ pub fn Registry.new(merge: Merge, settlement: Settlement) -> Registry {
     today: merge.date,
   }
 
-  for outcome in settlement.outcomes { registry.enter(outcome) }
+  spec rules = registry.rules
+  for done, outcome in settlement.outcomes {
+    invariant identical(registry.rules, rules) and registry.today == merge.date
+    invariant registry.entries.size == done
+    invariant every i in 0..done { registry.starts_with(i, settlement.outcomes[i]) }
+
+    registry.enter(outcome)
+  }
+
   registry
 }
 
 fn Registry.enter(edit self, outcome: Outcome) {
+  claim if succeeds {
+    @entries.size == old @entries.size + 1 and @starts_with(old @entries.size, outcome)
+  }
+
+  claim every position, entry in old @entries { @entries.get(position) == entry }
+  claim every claimant, position in old @positions { @positions.get(claimant) == position }
+
   claimant = outcome.claimant
   position = @entries.size
   if @positions.has(claimant) { fail WrongSettlement { claimant } }
@@ -157,6 +206,28 @@ pub fn Registry.answer_all(edit self, requests: [Request]) -> List<Answer> {
 
 // Decides a request, whose number has to be higher than the last. If it fails, nothing changes.
 pub fn Registry.answer(edit self, request: Request) -> Answer {
+  claim if fails { identical(self, old self) }
+  claim fails == ((old self).mistake_in(request) is not none)
+  claim identical(@rules, old @rules)
+
+  // Nobody is removed, and only the asker's entry changes. Its hold is safe from a refused rename.
+  claim every claimant, position in old @positions { @positions.get(claimant) == position }
+  claim every position, entry in old @entries {
+    if entry.claimant != request.claimant()
+        or (succeeds and not result.granted and request.action.value is not :take_held) {
+      @entries.get(position) == entry
+    }
+  }
+
+  // A return by the hold's last day is granted.
+  claim if succeeds and request.action.value is :take_held {
+    if (old @positions).get(request.claimant()) is some(position)
+        and (old @entries)[position].held is some(hold)
+        and request.date <= hold.until {
+      result.granted and @entries[position].name == hold.name
+    }
+  }
+
   if @mistake_in(request) is some(mistake) { fail BadRequest { number: request.number, mistake } }
   @last_number = request.number
   @today = request.date
@@ -207,10 +278,17 @@ fn Verdict.message(self) -> Text {
   }
 }
 
-// While a hold lasts, nobody else can get its name, so only a late return can be refused.
 fn Registry.take_held(edit self, position: Position) -> Verdict {
+  claim @changed_only(position, old self)
+  claim if (old @entries)[position].held is some(hold) and @today <= hold.until {
+    result is :granted(_) and @entries[position].name == hold.name
+  }
+
   hold = @entries[position].held.take() else return :no_hold
-  if @refusal(position, @entries[position].claimant.kind, hold.name) is some(refusal) {
+  kind = @entries[position].claimant.kind
+
+  // While the hold lasts, nobody else can have got the name.
+  if @today > hold.until and @refusal(position, kind, hold.name) is some(refusal) {
     return :refused(hold.name, refusal)
   }
 
@@ -219,6 +297,9 @@ fn Registry.take_held(edit self, position: Position) -> Verdict {
 }
 
 fn Registry.rename(edit self, position: Position, rename: Rename) -> Verdict {
+  claim @changed_only(position, old self)
+  claim result is :granted(_) or @entries == old @entries
+
   if not rename.paid and @entries[position].free_renames <= 0 { return :no_free_rename }
   if @refusal(position, @entries[position].claimant.kind, rename.name) is some(refusal) {
     return :refused(rename.name, refusal)
@@ -243,6 +324,10 @@ fn Registry.create(edit self, claimant: Identity, create: Create) -> Verdict {
 }
 
 fn Registry.change_name(edit self, position: Position, name: Str) {
+  proved require position < @entries.size
+  proved require @rules.fault(@entries[position].claimant.kind, name) is none
+  proved require @is_clear_of_others(@rules.key(name), position)
+
   // The old name goes first, since the new one may match it.
   @tenures[@rules.key(@entries[position].name)] = Tenure { owner: position, given_up: @today }
   @tenures[@rules.key(name)] = Tenure { owner: position }
