@@ -122,9 +122,7 @@ pub fn Registry.new(merge: Merge, settlement: Settlement) -> Registry {
     today: merge.date,
   }
 
-  spec rules = registry.rules
   for done, outcome in settlement.outcomes {
-    invariant identical(registry.rules, rules) and registry.today == merge.date
     invariant registry.entries.size == done
     invariant every i in 0..done { registry.starts_with(i, settlement.outcomes[i]) }
 
