@@ -1,10 +1,11 @@
 # Names after a server merge
 
-A library, with a small command, that decides who keeps each character or guild name when game worlds merge. It returns final names, temporary names, compensation, and a private explanation for everyone who lost.
+A library, with a small command, that decides who keeps each character or guild name when game worlds merge. It returns final names, temporary names, compensation, and a private explanation for everyone who lost. It then judges the returns, renames and new names that follow.
 
     stet build
     tmp/main examples/two-worlds.json                # the whole settlement, as JSON
     tmp/main examples/two-worlds.json --player cho   # what one player is told
+    tmp/main examples/two-worlds.json --requests examples/requests.json   # see "After the merge"
 
 ```text
 Your character "STORM" from south couldn't keep its name, because another with the same name, or one like it, had the more recent activity, or its player did.
@@ -14,7 +15,7 @@ Since you were away, "Gale" is held for you through 2027-07-07.
 You receive 101 credits and 1 free rename.
 ```
 
-With no file, the command reads standard input. It exits with 1 if it refuses the input, 2 for a wrong option or a file that can't be read, and 3 if output was lost. Standard error is for the studio, and may name any claimant. A million claimants from test/large.sh took about 8 seconds and 2.7 GB.
+With no file, the command reads standard input. It exits with 1 if it refuses the input, 2 for a wrong option or a file that can't be read, and 3 if output was lost. Standard error is for the studio, and may name any claimant. A million claimants from test/large.sh took about 10 seconds and 2.8 GB, or 13 seconds and 3 GB with a million requests.
 
 ## Using the library in another project
 The library isn't a package, so `stet add` can't add it. Copy every .stet file in src/ except main.stet, and the one in src/proofs/. Run this at the top of your project, with `NAMES` set to this project's folder:
@@ -41,6 +42,34 @@ fn main() {
 }
 ```
 
+To put requests one at a time, make a `Registry` once from the merge and its settlement, and keep it. `answer` looks at just the asker and the name, and so does `find`, while `names()` lists everyone. With the same input, this prints `"Gale" is now yours.` and `cho is Gale`:
+
+```stet
+import format { Flat }
+import io
+import json
+import time { Date }
+import ./names/merge
+import ./names/registry { Registry }
+import ./names/requests { Request }
+
+fn main() {
+  merged = json.decode_strict<merge.Merge>(io.read_stdin())
+  settlement = merge.settle(merged)
+  var registry = Registry.new(merged, settlement)
+
+  // The other actions are :rename(requests.Rename { … }) and :create(requests.Create { … }).
+  date = Date.of(2027, 3, 1) else panic("that's a date")
+  request = Request { number: 1, date, world: "south", id: "2", action: Flat(:take_held) }
+  Console.print(registry.answer(request).message)
+  if registry.find(request.claimant()) is some(entry) {
+    Console.print("{entry.player} is {entry.name}")
+  }
+}
+```
+
+Numbers have to rise. Where the command would refuse the whole run, `answer` fails with a `BadRequest` and changes nothing, so you can carry on. A registry lives in memory: to get it back after a restart, make a new one from the saved settlement, and give `answer_all` the requests that were answered.
+
 The claims come with the files, so your first `stet prove` takes a minute or so longer.
 
 ## How names are settled
@@ -66,6 +95,7 @@ The claims come with the files, so your first `stet prove` takes a minute or so 
 {
   "absent_after_days": 90,
   "hold_days": 180,
+  "set_aside_days": 30,
   "credits_per_loss": 100,
   "credits_per_day_played": 1,
   "formats": {
@@ -100,7 +130,26 @@ A letter may look like one run of other letters, as m does "rn", and those may l
 **For Turkish,** add the row `["i", "ı", "İ"]`. Without it, "Kılıç" doesn't match "KILIÇ", nor "İpek" "ipek". With it they do, and so do "sık" and "sik".
 
 ## Output
-`outcomes` has an entry for each claimant, with its `name` and a `status` of `kept`, `alternative` or `temporary`. A loser's also has `compensation`, `explanation` and perhaps `held`. `conflicts` lists each contested name's keeper and losers. A player may see their own outcomes, but the whole settlement is for the studio alone. After the merge, it's the game that has to keep held names free.
+`outcomes` has an entry for each claimant, with its `name` and a `status` of `kept`, `alternative` or `temporary`. A loser's also has `compensation`, `explanation` and perhaps `held`. `conflicts` lists each contested name's keeper and losers. A player may see their own outcomes, but the whole settlement is for the studio alone.
+
+## After the merge
+`--requests FILE` reads a JSON list such as [examples/requests.json](examples/requests.json). Each request has a `number` (whole, from 1), a `date`, an `action`, and a claimant's `world`, `id` and perhaps `kind`. They're decided by number.
+
+| `action` | Its fields | What it does |
+|-|-|-|
+| `return` | | Takes the held name, and spends no rename. After the hold's last day, the name has to be free. Granted or not, the hold is then gone |
+| `rename` | `name`, and perhaps `paid` | Spends the free rename, unless `paid` is true. A granted one ends the hold, and a refused one changes nothing |
+| `create` | `name`, `player` | Adds a character or guild with no free rename, if the name is granted |
+
+A name is granted if it's allowed for that kind, and matches none of these:
+- another claimant's current name, even a temporary one;
+- a name that's held for another, through the hold's last day;
+- a name that another gave up by a rename or return, through `set_aside_days` after that day;
+- a name that was invalid at the merge, unless the asker's name going into the merge matches it too.
+
+The output has `answers`, each with `number`, `granted` and `message`, and `names`, in the order of the outcomes and then of creation. Each of those has `claimant`, `player`, `name`, `temporary`, `free_renames`, and `held` if a hold lasts on the last request's date. With `--player`, it's only that player's answers, as in `Request 3: "Gale" is now yours.`
+
+The whole run is refused for a field that's unknown, missing or another action's. It's also refused, naming the lowest such number, for a repeated number, a date before the merge or before a lower number's date, an unknown claimant, or a `create` of one that exists.
 
 ## What's proved, and what's tested
 These are proved of what `settle` returns, for a merge of any size. [src/promises.stet](src/promises.stet) has the claims.
@@ -112,9 +161,14 @@ These are proved of what `settle` returns, for a merge of any size. [src/promise
 - **Explanations.** Every loser gets one, with exactly the words in [src/wording.stet](src/wording.stet). It gives their own names, hold and credits, the alternatives that they passed over and why, and one reason. That's the name's own fault, or else the first rule of the ranking that put its keeper ahead, and the words for that rule are true of the records. An allowed alternative that was missed always gets one sentence, whatever the cause, and it's true: a name like it is another claimant's final or held name, or was their invalid one.
 - **Order.** Reordering the claimants, their dates, the reserved names, the table's rows or a row's entries gives the same settlement. If a merge is settled in one order, it's refused in none.
 
+These are proved of a `Registry`, after any requests. [src/registry_promises.stet](src/registry_promises.stet) and `Registry.answer` have the claims.
+- **Names.** Every name is allowed by the merge's rules, no two match, and none matches a name whose hold still lasts. That the settlement starts out so is checked by every call of `Registry.new`.
+- **Holds.** A return that's answered by the hold's last day gets the held name, unless that claimant has already returned or been granted a rename, whatever others have asked for.
+- **Others.** A request never changes another claimant's name or free renames, or ends their hold early. One that fails with a `BadRequest` changes nothing.
+
 Two more are proved in src/merge.stet and src/main.stet:
 - A merge is refused if a claimant is listed twice, a date is after the merge, a hold would end after 9999, a `min_length` is above 255, or the table can't be used. Any other refusal says that no temporary name is left. That none is left is only tested.
-- With `--player`, the command's `run` prints just that player's explanations on standard output, or nothing if the input is refused. That `main` adds nothing to it is only tested.
+- With `--player`, the command's `run` prints just that player's explanations on standard output, or with `--requests` just the answers that are marked as theirs, or nothing if the input is refused. That each answer is marked with the right player, and that `main` adds nothing, is only tested.
 
 The proofs stop at calls that finish, so they don't rule out a panic, or running out of time or memory. They also take the code's word for which names match, which characters and spacing are valid, and which tables can be used.
 
@@ -123,9 +177,10 @@ These are only tested:
 - **What's valid.** Characters and spacing are compared with a model on short names. The words for those faults are checked on examples.
 - **Temporary names.** That one is found, how it's spelled, and that it's like no name that anyone asked for.
 - **Refusals.** Which tables are refused, including for a plain spelling or the limit of 64 letters, that entries are named as they were typed, and that a refusal has the same words in any order of input. JSON that can't be read is the exception: its first mistake is named by its place in the file.
+- **Answers to requests.** When a rename, a create or a late return is granted, what it spends and the answer's words are compared with a model on drawn requests. Those also check that an answer is the same in any order of the list, and with or without higher numbers, and that `Registry.new` accepts what `settle` returned. Which requests refuse the whole run is checked on examples.
 - **The list of conflicts,** which is compared with a model.
 - **Privacy beyond the words.** `--player` prints the same when the others' worlds, ids, players, spellings and dates are changed without changing the ranking. An explanation is the same whether a missed alternative is in use, held or was invalid, apart from a temporary name's suffix. A loser can still tell that an alternative isn't available, and a suffix such as Storm4 hints at how many others lost that name.
-- **The command,** apart from the claim above: its JSON, its exit codes and a large merge.
+- **The command,** apart from the claim above: its JSON, its exit codes and a large merge with its requests.
 - **The steps for another project,** which a script follows as they're shown above.
 
 Whole merges are also compared with a separate model, and every sentence of their explanations is looked up in the records.

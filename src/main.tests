@@ -6,6 +6,7 @@ import ./merge { Policy }
 import ./rulebook { Format, Formats }
 
 const example: Str = embed "../examples/two-worlds.json"
+const example_requests: Str = embed "../examples/requests.json"
 
 fn with_tool(scene: fn()) {
   scenarios.run(main, autostart: false, files: [("merge.json", example)], scene)
@@ -605,6 +606,13 @@ test "a request with a wrong, missing or foreign field refuses the run" with sce
   result = run_requests(storms, [bad])
   expect result.exit_code == 1 and result.stdout == ""
   expect result.stderr.starts_with(`merge-names: bad requests: "[0]`)
+}
+
+test "the example's requests are answered" with scenarios {
+  scenarios.run(main, autostart: false, files: [("requests.json", example_requests)], () => {
+    expect run_command("--requests requests.json --player cho", input: example)
+      == CommandResult { stdout: "Request 3: \"Gale\" is now yours.\n" }
+  })
 }
 
 test "with no requests, the names are the merge's" with scenarios {

@@ -4,8 +4,14 @@ set -eu
 NAMES=$(cd "$(dirname "$0")/.." && pwd)
 export NAMES
 
-# Prints README.md's block of code in this language.
-block() { sed -n "/^\`\`\`$1\$/,/^\`\`\`\$/p" "$NAMES/README.md" | sed '1d;$d'; }
+# Prints README.md's first block of code in this language, or the one with this number.
+block() {
+  awk -v start='```'"$1" -v wanted="${2:-1}" '
+    $0 == "```" { inside = 0 }
+    inside { print }
+    $0 == start && ++seen == wanted { inside = 1 }
+  ' "$NAMES/README.md"
+}
 
 stet new game tool empty > /dev/null
 cd game
@@ -31,3 +37,11 @@ expect_refusal() {
 expect_refusal 'plain spelling' '"look_alikes": [["B", "ß"]]'
 expect_refusal 'more than 64' "\"look_alikes\": [[\"o\", \"$(printf '%065d' 0)\"]]"
 expect_refusal min_length '"policy": {"formats": {"guild": {"min_length": 256, "max_length": 256}}}'
+
+# Requests can be put one at a time.
+block stet 2 > src/main.stet
+stet run < "$NAMES"/examples/two-worlds.json > out
+diff - out <<'TEXT'
+"Gale" is now yours.
+cho is Gale
+TEXT
