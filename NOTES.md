@@ -1,8 +1,8 @@
 # Notes
 
 ## Open questions about the spec
+- **What should a late extension be told if the name has gone to someone else?** The ticket lists no refusal for that, but a grant would promise a name that another has, against rule 10 or 11. So it's refused, in a late return's words: `"Gale" isn't available, because it or a name like it is in use or set aside.` It's also refused while the name is set aside for another who gave it up, or the refusal would show that it's in use, against rule 9. The player may ask again once it's free.
 - **Should a refusal of malformed JSON also be the same in any order?** It names the first bad field in the file, by its position, as in `"claimants[0].player": can't be empty`, so reordering the file changes those words. The alternative is to leave the position out, which makes the mistake hard to find. Every refusal of a merge that could be read is the same in any order.
-- **Should a name that was invalid at the merge ever become free for others?** The ticket gives it no end, so it stays set aside for good, even after its owner has taken another name. So does a valid name like it: if "W0lf" was invalid, nobody new can have "Wolf" once its keeper gives it up.
 
 ## Rules that must always hold
 1. Nobody ends up with a name that matches mine, or looks like it.
@@ -14,9 +14,10 @@
 7. Every sentence of my explanation is true of the studio's records.
 8. My explanation names the rule that decided, and tells me nothing else about the keeper.
 9. No sentence tells me whether an alternative that I missed, or a name that I asked for later, is in use, held, given up, or was someone's invalid name.
-10. If I return by my hold's last day, not having renamed, I get my held name, whatever others have asked for.
+10. If I return by my hold's last day, extended or not, and not having renamed, I get my held name, whatever others have asked for.
 11. After every request, all names are allowed and no two match.
 12. An answer never changes when higher-numbered requests are added.
+13. An extension never shortens a hold, and never changes anyone's current name or free renames.
 
 ## Other rules
 - Characters and guilds share one pool of names, so a guild can lose its name to a character. A game with two pools can settle each in a run of its own.
@@ -40,8 +41,10 @@
 - `--player` prints nothing for a player who lost nothing, and refuses one who isn't in the merge.
 - Requests are decided by number alone, and ranking plays no part. Their order in the file changes neither an answer nor the refusal of a list that could be read.
 - My own current, held or given-up name never stands in my way, but that of my player's other character or guild does. A rename to the name that I already have is granted, and spends the rename like any other.
-- A hold that ends without a return leaves its name free at once. Only a name that was in use, even a temporary one, is set aside when it's given up.
-- A late `return` that's refused gets the words for a name that isn't available.
+- A name that was invalid at the merge stays set aside for good, even after its owner has taken another. So does a valid name like it: if "W0lf" was invalid, nobody new can have "Wolf" once its keeper gives it up.
+- A hold that ends without a return leaves its name free at once, though a late extension may hold it again. Only a name that was in use, even a temporary one, is set aside when it's given up.
+- A late `return` that's refused gets the words for a name that isn't available. It ends the hold too, so there's none left to extend.
+- An `extend` whose date wouldn't extend the hold is told that, whether or not the name is still free.
 - If a repeated number also has another mistake, the refusal says that it's repeated. A `create` of a claimant that exists refuses the run even if its name would have been refused.
 - With an empty list of requests, `names` is as of the merge's date.
 - With `--requests`, `--player` prints nothing for a known player who made no request. The answer to a `create` goes to the player that it names.
