@@ -390,6 +390,10 @@ fn event(number: Int, date: Str, action: Str, claimant: Str, fields: Str = "") -
     """
 }
 
+fn extension(number: Int, date: Str, claimant: Str, until: Str, fields: Str = "") -> Text {
+  event(number, date, "extend", claimant, "{fields}\"until\": \"{until}\"")
+}
+
 fn run_requests(
   claimants: [Text],
   events: [Text],
@@ -586,7 +590,10 @@ test "a request with a wrong, missing or foreign field refuses the run" with sce
   rename = event(1, "2027-01-09", "rename", "north 1", `"name": "Rain"`)
   create = event(1, "2027-01-09", "create", "north 2", `"name": "Rain", "player": "eve"`)
   back = event(1, "2027-01-09", "return", "north 1")
-  for sound in [rename, create, back] { expect run_requests(storms, [sound]).exit_code == 0 }
+  extend = extension(1, "2027-02-01", "east 1", "2027-12-31")
+  for sound in [rename, create, back, extend] {
+    expect run_requests(storms, [sound]).exit_code == 0
+  }
 
   bad = each(
     rename.replace("}", `, "player": "ann"}`),
@@ -601,6 +608,13 @@ test "a request with a wrong, missing or foreign field refuses the run" with sce
     back.replace("}", `, "paid": false}`),
     back.replace("return", "take_held"),
     back.replace(`"date": "2027-01-09", `, ""),
+    extend.replace(`, "until": "2027-12-31"`, ""),
+    extend.replace(`"2027-12-31"`, "null"),
+    extend.replace("2027-12-31", "2027-02-30"),
+    extend.replace("}", `, "name": "Gale"}`),
+    extend.replace("extend", "return"),
+    rename.replace("}", `, "until": "2027-12-31"}`),
+    create.replace("}", `, "until": "2027-12-31"}`),
   )
 
   result = run_requests(storms, [bad])
@@ -620,4 +634,105 @@ test "with no requests, the names are the merge's" with scenarios {
     character north 1 ann Storm false 0
     character east 1 cho Storm2 true 1 Gale 2027-01-08
     """
+}
+
+test "an extended hold keeps the name from others, and shows its new last day" with scenarios {
+  events: List<Text> = [
+    extension(1, "2027-07-01", "east 1", "2027-12-31"),
+    event(2, "2027-07-08", "rename", "south 1", `"name": "Ga1e"`),
+  ]
+  expect summary(run_requests(storms[..3], events)) == """
+    1 true "Gale" is held for you through 2027-12-31.
+    2 false "Ga1e" isn't available, because it or a name like it is in use or set aside.
+    character north 1 ann Storm false 0
+    character south 1 ben Storm2 true 1
+    character east 1 cho Storm3 true 1 Gale 2027-12-31
+    """
+}
+
+test "a hold may be extended late, but not after a return" with scenarios {
+  events: List<Text> = [
+    extension(1, "2027-07-20", "east 1", "2027-09-30"),
+    event(2, "2027-09-30", "return", "east 1"),
+    extension(3, "2027-09-30", "east 1", "2027-12-31"),
+  ]
+  expect run_requests(storms[..3], events, "--player cho").stdout == """
+    Request 1: "Gale" is held for you through 2027-09-30.
+    Request 2: "Gale" is now yours.
+    Request 3: No name is held for you.
+
+    """
+}
+
+test "a hold may be extended again, to any later date that hasn't passed" with scenarios {
+  events: List<Text> = [
+    extension(1, "2027-02-01", "east 1", "2027-07-07"),
+    extension(2, "2027-02-01", "east 1", "2027-03-01"),
+    extension(3, "2027-08-01", "east 1", "2027-07-31"),
+    extension(4, "2027-08-01", "east 1", "2027-08-01"),
+    extension(5, "2027-08-01", "east 1", "9999-12-31"),
+    extension(6, "2027-08-02", "east 1", "2028-01-01"),
+  ]
+  expect run_requests(storms[..3], events, "--player cho").stdout == """
+    Request 1: That date wouldn't extend your hold.
+    Request 2: That date wouldn't extend your hold.
+    Request 3: That date wouldn't extend your hold.
+    Request 4: "Gale" is held for you through 2027-08-01.
+    Request 5: "Gale" is held for you through 9999-12-31.
+    Request 6: That date wouldn't extend your hold.
+
+    """
+}
+
+test "there's no extension without a hold, or after a granted rename" with scenarios {
+  events: List<Text> = [
+    extension(1, "2027-02-01", "north 1", "2027-12-31"),
+    extension(2, "2027-02-01", "south 1", "2027-01-01"),
+    event(3, "2027-02-02", "rename", "east 1", `"name": "X"`),
+    extension(4, "2027-02-02", "east 1", "2027-08-01"),
+    event(5, "2027-02-03", "rename", "east 1", `"name": "Breeze"`),
+    extension(6, "2027-02-04", "east 1", "2027-12-31"),
+  ]
+  expect summary(run_requests(storms[..3], events)) == """
+    1 false No name is held for you.
+    2 false No name is held for you.
+    3 false "X" is too short.
+    4 true "Gale" is held for you through 2027-08-01.
+    5 true "Breeze" is now yours.
+    6 false No name is held for you.
+    character north 1 ann Storm false 0
+    character south 1 ben Storm2 true 1
+    character east 1 cho Breeze false 0
+    """
+}
+
+test "a guild's hold lasts through its new last day, and no longer" with scenarios {
+  guild = storm(
+    "north",
+    "dev",
+    `"kind": "guild", "played": ["2023-05-01"], "alternatives": ["Night Watch"]`,
+  )
+  fields = `"kind": "guild", "player": "eve", "name": "night watch"`
+  events: List<Text> = [
+    extension(1, "2027-01-18", "north 1", "2027-01-31", `"kind": "guild", `),
+    event(2, "2027-01-31", "create", "south 1", fields),
+    event(3, "2027-02-01", "create", "south 1", fields),
+  ]
+  expect summary(run_requests([storms[0], guild], events, policy: `"hold_days": 10`)) == """
+    1 true "Night Watch" is held for you through 2027-01-31.
+    2 false "night watch" isn't available, because it or a name like it is in use or set aside.
+    3 true "night watch" is now yours.
+    character north 1 ann Storm false 0
+    guild north 1 dev Storm2 true 1
+    guild south 1 eve night watch false 0
+    """
+}
+
+test "an extension for an unknown claimant refuses the run" with scenarios {
+  events: List<Text> = [
+    extension(1, "2027-02-01", "east 1", "2027-12-31"),
+    extension(2, "2027-02-01", "west 1", "2027-12-31"),
+  ]
+  expect run_requests(storms[..3], events)
+    == refusal("request 2 is for character 1 of west, which doesn't exist")
 }

@@ -9,7 +9,7 @@ import ./claimants { Identity }
 import ./look_alikes { Key }
 import ./merge { Merge, Settlement }
 import ./outcomes { Hold, Outcome, describe_refusal, quoted }
-import ./requests { Create, Number, Rename, Request }
+import ./requests { Create, Extend, Number, Rename, Request }
 import ./rulebook { Kind, Rulebook }
 
 // Like an outcome, this holds nothing about any other claimant.
@@ -35,7 +35,7 @@ pub type Registry {
   merge_date: Date,
   today: Date,  // The date of the latest request, or else of the merge.
   last_number: Int = 0,
-  entries: List<Entry> = [],  // A hold stays after its last day, for a late return.
+  entries: List<Entry> = [],  // A hold stays after its last day, for a late request.
   positions: Map<Identity, Position> = Map(),
   tenures: Map<Key, Tenure> = Map(),
   held_for: Map<Key, Position> = Map(),  // The merge's holds. The entry says if one still lasts.
@@ -56,12 +56,14 @@ pub type Registry {
       and tenure.given_up is none
   }
 
-  // A held name is allowed, and nobody has had it as long as the hold lasts.
+  // A held name is allowed, has never been its holder's, and isn't in use while the hold lasts.
+  // Another may have had it between the hold's last day and a late extension.
   claim every i, entry in @entries {
     if entry.held is some(hold) {
       @rules.fault(entry.claimant.kind, hold.name) is none
         and @held_for.get(@rules.key(hold.name)) == i
-        and (@today > hold.until or not @tenures.has(@rules.key(hold.name)))
+        and (@tenures.get(@rules.key(hold.name)) is not some(tenure)
+          or (tenure.owner != i and (@today > hold.until or tenure.given_up is not none)))
     }
   }
 
@@ -235,12 +237,13 @@ pub fn Registry.answer(edit self, request: Request) -> Answer {
     :take_held => @take_held(@positions[claimant])
     :rename(rename) => @rename(@positions[claimant], rename)
     :create(create) => @create(claimant, create)
+    :extend(extend) => @extend(@positions[claimant], extend)
   }
 
   Answer {
     number: request.number,
     player: @player_of(request),
-    granted: verdict is :granted(_),
+    granted: verdict is :granted(_) | :extended(_),
     message: verdict.message(),
   }
 }
@@ -265,14 +268,22 @@ fn Registry.mistake_in(self, request: Request) -> Mistake? {
   }
 }
 
-type Verdict = granted(Text) | refused(Text, Refusal) | no_hold | no_free_rename
+type Verdict =
+  | granted(Text)
+  | extended(Hold)
+  | refused(Text, Refusal)
+  | no_hold
+  | no_free_rename
+  | would_not_extend
 
 fn Verdict.message(self) -> Text {
   match self {
     :granted(name) => "{quoted(name)} is now yours."
+    :extended(hold) => "{quoted(hold.name)} is held for you through {hold.until}."
     :refused(name, refusal) => "{quoted(name)} {describe_refusal(refusal)}."
     :no_hold => "No name is held for you."
     :no_free_rename => "You have no free rename left."
+    :would_not_extend => "That date wouldn't extend your hold."
   }
 }
 
@@ -283,12 +294,7 @@ fn Registry.take_held(edit self, position: Position) -> Verdict {
   }
 
   hold = @entries[position].held.take() else return :no_hold
-  kind = @entries[position].claimant.kind
-
-  // While the hold lasts, nobody else can have got the name.
-  if @today > hold.until and @refusal(position, kind, hold.name) is some(refusal) {
-    return :refused(hold.name, refusal)
-  }
+  if @late_refusal(position, hold) is some(refusal) { return :refused(hold.name, refusal) }
 
   @change_name(position, hold.name)
   :granted(hold.name)
@@ -321,6 +327,16 @@ fn Registry.create(edit self, claimant: Identity, create: Create) -> Verdict {
   :granted(create.name)
 }
 
+fn Registry.extend(edit self, position: Position, extend: Extend) -> Verdict {
+  hold = @entries[position].held else return :no_hold
+  if extend.until < @today or extend.until <= hold.until { return :would_not_extend }
+  if @late_refusal(position, hold) is some(refusal) { return :refused(hold.name, refusal) }
+
+  extended = Hold { ..hold, until: extend.until }
+  @entries[position].held = extended
+  :extended(extended)
+}
+
 fn Registry.change_name(edit self, position: Position, name: Str) {
   proved require position < @entries.size
   proved require @rules.fault(@entries[position].claimant.kind, name) is none
@@ -334,6 +350,12 @@ fn Registry.change_name(edit self, position: Position, name: Str) {
   entry.name = name
   entry.temporary = false
   entry.held = none
+}
+
+// Nobody else can get a name while its hold lasts, but after the last day it may be gone.
+fn Registry.late_refusal(self, holder: Position, hold: Hold) -> Refusal? {
+  if @today <= hold.until { return none }
+  @refusal(holder, @entries[holder].claimant.kind, hold.name)
 }
 
 fn Registry.refusal(self, asker: Position, kind: Kind, name: Str) -> Refusal? {

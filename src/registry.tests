@@ -32,6 +32,7 @@ fn request(number: Number, day: Int, id: Str, action: Action) -> Request {
 fn free(name: Str) -> Action { :rename(Rename { name }) }
 fn paid(name: Str) -> Action { :rename(Rename { name, paid: true }) }
 fn create(name: Str, player: Label = "eve") -> Action { :create(Create { name, player }) }
+fn extend(day: Int) -> Action { :extend(Extend { until: days_ago(-day) }) }
 
 fn Registry.ask(edit self, day: Int, id: Str, action: Action) -> Text {
   @answer(request(@last_number + 1, day, id, action)).message
@@ -41,6 +42,7 @@ fn north(id: Str) -> Identity { Identity { kind: :character, world: "north", id 
 fn Registry.of(self, id: Str) -> Entry { @find(north(id)) else panic("no such character") }
 
 fn yours(name: Str) -> Text { "\"{name}\" is now yours." }
+fn held(name: Str, day: Int) -> Text { "\"{name}\" is held for you through {days_ago(-day)}." }
 
 fn unavailable(name: Str) -> Text {
   "\"{name}\" isn't available, because it or a name like it is in use or set aside."
@@ -155,6 +157,57 @@ test "there's no return without a hold, or after a rename" {
   expect registry.ask(0, each("ann", "ben", "cho"), :take_held) == "No name is held for you."
 }
 
+test "an extension moves the hold's last day, and nothing else" {
+  var registry = registry_of(storms()), expected = registry.names()
+  expected[2].held = Hold { name: "Gale", until: days_ago(-200) }
+  expect registry.answer(request(1, each(0, 180, 181, 200), "cho", extend(200)))
+    == Answer { number: 1, player: "cho", granted: true, message: held("Gale", 200) }
+  expect registry.names() == expected
+
+  expect registry.ask(200, "ben", free("Ga1e")) == unavailable("Ga1e")
+  expect registry.ask(201, "ben", free("Ga1e")) == yours("Ga1e")
+}
+
+test "a date that wouldn't extend the hold changes nothing" {
+  var registry = registry_of(storms())
+  before = copy registry.entries
+  (day, until) = each((0, -1), (0, 179), (0, 180), (180, 180), (190, 189))
+  expect registry.ask(day, "cho", extend(until)) == "That date wouldn't extend your hold."
+  expect registry.entries == before
+}
+
+test "a late extension is refused while the name is in use or set aside, and may be tried again" {
+  var registry = registry_of(storms())
+  expect registry.ask(181, "ben", free("GALE")) == yours("GALE")
+  before = copy registry.entries
+  expect registry.ask(181, "cho", extend(180)) == "That date wouldn't extend your hold."
+  expect registry.ask(181, "cho", extend(300)) == unavailable("Gale")
+  expect registry.entries == before
+
+  expect registry.ask(190, "ben", paid("Hail")) == yours("Hail")
+  expect registry.ask(220, "cho", extend(300)) == unavailable("Gale")
+  expect registry.ask(221, "cho", extend(300)) == held("Gale", 300)
+
+  // It's now kept even from the one who had it last.
+  expect registry.ask(221, "ben", paid("GALE")) == unavailable("GALE")
+  expect registry.ask(300, "cho", :take_held) == yours("Gale")
+}
+
+test "there's nothing to extend after a refused return" {
+  var registry = registry_of(storms())
+  expect registry.ask(181, "new", create("Gale")) == yours("Gale")
+  expect registry.ask(181, "cho", :take_held) == unavailable("Gale")
+  expect registry.ask(181, "new", paid("Hail")) == yours("Hail")
+  expect registry.ask(999, each("cho", "new"), extend(1000)) == "No name is held for you."
+}
+
+test "an extended name is made safe to print" {
+  formats = Formats { character: Format { min_length: 2, max_length: 16, punctuation: "\n" } }
+  claimants = [storms()[0], character("cho", "Storm", played: [500], alternatives: ["Ga\nle"])]
+  var registry = registry_of(claimants, Policy { formats })
+  expect registry.ask(0, "cho", extend(200)) == held("Ga\u{fffd}le", 200)
+}
+
 test "a refused create adds nobody, and may be tried again" {
   var registry = registry_of(storms())
   expect registry.answer(request(1, 0, "new", create("Gale", "fay")))
@@ -201,10 +254,9 @@ test "a request with a mistake fails, and changes nothing" {
     (6, 4, "zed", Mistake.unknown_claimant(north("zed"))),
   )
 
-  expect registry.answer(request(number, day, id, free("Hail"))) fails BadRequest {
-    number,
-    mistake,
-  }
+  expect registry.answer(
+    request(number, day, id, each(free("Hail"), extend(200)))
+  ) fails BadRequest { number, mistake }
 
   expect registry == before
 }

@@ -16,12 +16,15 @@ pub data Request {
   action: Flat<Action>,  // In JSON, its fields are beside the others.
 }
 
-pub type Action = take_held | rename(Rename) | create(Create)
+pub type Action = take_held | rename(Rename) | create(Create) | extend(Extend)
 
 // A paid rename needs no free one, and spends none.
 pub data Rename { name: Text, paid: Bool = false }
 
 pub data Create { name: Text, player: Label }
+
+// `until` is to be the last day of the claimant's hold.
+pub data Extend { until: Date }
 
 pub Request is Json
 

@@ -115,6 +115,7 @@ fn Model.decide(edit self, at: Int, asker: Identity, action: Action) -> (Bool, T
 
       verdict
     }
+    :extend(_) => panic("no extensions are drawn")
   }
 }
 
