@@ -13,9 +13,8 @@ import ./requests { Request }
 // Decides who keeps each name when game worlds merge. Reads standard input if there's no FILE.
 data Options {
   file: cli.File?,
-  // answer this JSON list of returns, renames, new names and extensions of holds
-  requests: cli.File?,
-  player: Text?,  // print only the explanations or answers for this player, as text
+  requests: cli.File?,  // answer this JSON list of returns, renames, new names and extensions
+  player: Text?,        // print only the explanations or answers for this player, as text
 }
 
 Options is cli.Cli {
