@@ -1,4 +1,4 @@
-// Compares the registry with a slow model, written from the ticket's words. The model starts from
+// Compares the registry with a slow model, written from the tickets' words. The model starts from
 // the same settlement, but keeps every name that was ever given up, and searches everyone each
 // time.
 import format { Flat }
@@ -6,8 +6,9 @@ import random
 import ./claimants { Claimant, Identity }
 import ./helpers { character, days_ago, merge_date }
 import ./merge { Merge, Policy, Settlement }
+import ./outcomes { Hold }
 import ./registry { Answer, Entry, Registry }
-import ./requests { Action, Create, Rename, Request }
+import ./requests { Action, Create, Extend, Rename, Request }
 import ./rulebook { Kind }
 
 // Tom2, Tom3 and Player2 are often temporary names.
@@ -56,12 +57,12 @@ fn Model.new(start: Settlement, policy: Policy) -> Model {
   Model { start, policy, entries }
 }
 
-fn Model.holds_last(self) -> Bool { @day <= @policy.hold_days }
+fn Model.lasts(self, hold: Hold) -> Bool { days_ago(-@day) <= hold.until }
 
 fn Model.is_free(self, asker: Identity, name: Str) -> Bool {
   for other in @entries.filter(entry => entry.claimant != asker) {
     if is_like(other.name, name) { return false }
-    if other.held is some(hold) and is_like(hold.name, name) and @holds_last() { return false }
+    if other.held is some(hold) and is_like(hold.name, name) and @lasts(hold) { return false }
   }
 
   for one in @given_up {
@@ -99,7 +100,7 @@ fn Model.decide(edit self, at: Int, asker: Identity, action: Action) -> (Bool, T
       hold = @entries[at].held else return (false, "No name is held for you.")
       @entries[at].held = none
       verdict = @try_name(at, hold.name, cost: 0)
-      expect verdict.0 or not @holds_last()
+      expect verdict.0 or not @lasts(hold)
       verdict
     }
     :rename(rename) => {
@@ -115,12 +116,27 @@ fn Model.decide(edit self, at: Int, asker: Identity, action: Action) -> (Bool, T
 
       verdict
     }
-    :extend(_) => panic("no extensions are drawn")
+    :extend(extend) => {
+      hold = @entries[at].held else return (false, "No name is held for you.")
+      if not (extend.until >= days_ago(-@day) and extend.until > hold.until) {
+        return (false, "That date wouldn't extend your hold.")
+      }
+
+      // This refusal comes from rules 9 to 11 in NOTES.md, and not from the ticket.
+      verdict = @judge(asker, hold.name)
+      expect verdict.0 or not @lasts(hold)
+      if not verdict.0 { return verdict }
+
+      @entries[at].held = Hold { name: hold.name, until: extend.until }
+      (true, "\"{hold.name}\" is held for you through {extend.until}.")
+    }
   }
 }
 
 fn Model.names(self) -> List<Entry> {
-  @entries.map(entry => if @holds_last() { entry } else { Entry { ..entry, held: none } })
+  @entries.map(entry => {
+    if entry.held is some(hold) and @lasts(hold) { entry } else { Entry { ..entry, held: none } }
+  })
 }
 
 fn draw_name(edit rng: random.Rng) -> Text { names[rng.below(names.size)] }
@@ -139,7 +155,11 @@ fn draw_merge(edit rng: random.Rng) -> Merge {
 }
 
 // Returns the requests that it drew, and their answers.
-fn check_against_model(merged: Merge, edit rng: random.Rng) -> (List<Request>, List<Answer>) {
+fn check_against_model(
+  merged: Merge,
+  edit rng: random.Rng,
+  with_extensions: Bool,
+) -> (List<Request>, List<Answer>) {
   settlement = merge.settle(merged)
   var registry = Registry.new(merged, settlement), model = Model.new(settlement, merged.policy)
   var asked = List<Request>(), answers = List<Answer>()
@@ -151,6 +171,10 @@ fn check_against_model(merged: Merge, edit rng: random.Rng) -> (List<Request>, L
     player = model.entries.get(at)?.player else "new {number}"
     action: Action = if at == model.entries.size {
       :create(Create { name: draw_name(edit rng), player })
+    } else if with_extensions
+        and rng.chance(if model.entries[at].held is none { 0.1 } else { 0.8 }) {
+      // Holders mostly extend, often to a day that has passed, so their holds lapse and come back.
+      :extend(Extend { until: days_ago(3 - model.day - rng.below(6)) })
     } else if rng.chance(0.2) {
       :take_held
     } else {
@@ -184,13 +208,30 @@ fn check_against_model(merged: Merge, edit rng: random.Rng) -> (List<Request>, L
 
 test "requests are answered as the model says, and names stay allowed and apart" {
   var rng = random.new(1)
-  for _ in 0..400 { _ = check_against_model(draw_merge(edit rng), edit rng) }
+  for _ in 0..400 {
+    _ = check_against_model(draw_merge(edit rng), edit rng, with_extensions: false)
+  }
+}
+
+test "so are requests among which holds are extended" {
+  var rng = random.new(2), granted = 0, too_late = 0
+  for _ in 0..1000 {
+    (asked, answers) = check_against_model(draw_merge(edit rng), edit rng, with_extensions: true)
+    for at, answer in answers {
+      if asked[at].action.value is not :extend(_) { continue }
+      if answer.granted { granted += 1 }
+      if answer.message.contains("isn't available") { too_late += 1 }
+    }
+  }
+
+  // The draws have to reach the cases that matter.
+  expect granted >= 100 and too_late >= 20
 }
 
 test "an answer is the same in any order, with or without higher numbers" (seed: u32) {
   var rng = random.new(seed)
   merged = draw_merge(edit rng)
-  (asked, answers) = check_against_model(merged, edit rng)
+  (asked, answers) = check_against_model(merged, edit rng, with_extensions: each(false, true))
 
   count = rng.below(asked.size + 1)
   var shuffled = copy asked[..count], registry = Registry.new(merged, merge.settle(merged))
