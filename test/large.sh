@@ -1,8 +1,8 @@
 #!/bin/sh
 # Settles a large merge with the built program, $PROGRAM, and checks that no two names match. A
 # third of the claimants have one name, and a third have long names that differ only at the end, so
-# their temporary names collide. Then it answers as many requests. An argument sets the number of
-# claimants.
+# their temporary names collide. Then it answers as many requests, and as many extensions. An
+# argument sets the number of claimants.
 set -eu
 count=${1:-150000}
 
@@ -59,3 +59,18 @@ created=$(((count + 3) / 6))
 [ "$(grep -c '"name": "Fog' out)" -eq $(((count + 1) / 3)) ] || { echo "a rename is lost"; exit 1; }
 [ "$(wc -l < keys)" -eq $((count + created)) ] || { echo "the wrong number of names"; exit 1; }
 [ -z "$(sort keys | uniq -d)" ] || { echo "two names match after the requests"; exit 1; }
+
+# Everyone asks for more time, after the holds have run out. Just those who had one get it.
+awk -v count="$count" 'BEGIN {
+  print "["
+  for (i = 0; i < count; i++) {
+    printf "%s{\"number\":%d,\"date\":\"2027-08-01\",\"action\":\"extend\",", i ? "," : "", i + 1
+    printf "\"world\":\"w%d\",\"id\":\"%d\",\"until\":\"9999-12-31\"}\n", i % 7, i
+  }
+  print "]"
+}' > requests.json
+
+"$PROGRAM" merge.json --requests requests.json > out
+
+[ "$(grep -c '"granted": true' out)" -eq "$held" ] || { echo "the wrong number of grants"; exit 1; }
+[ "$(grep -c '"until": "9999-12-31"' out)" -eq "$held" ] || { echo "a hold isn't extended"; exit 1; }
