@@ -210,7 +210,7 @@ pub fn Registry.answer(edit self, request: Request) -> Answer {
   claim fails == ((old self).mistake_in(request) is not none)
   claim identical(@rules, old @rules)
 
-  // Nobody is removed, and only the asker's entry changes. Its hold is safe from a refused rename.
+  // Nobody is removed, and only the asker's entry changes. Of refusals, only a return's does so.
   claim every claimant, position in old @positions { @positions.get(claimant) == position }
   claim every position, entry in old @entries {
     if entry.claimant != request.claimant()
@@ -226,6 +226,29 @@ pub fn Registry.answer(edit self, request: Request) -> Answer {
         and request.date <= hold.until {
       result.granted and @entries[position].name == hold.name
     }
+  }
+
+  // An extension that's granted sets the hold's last day. One for a later day is granted if it's
+  // asked for in time.
+  claim if succeeds and request.action.value is :extend(extend) {
+    if (old @positions).get(request.claimant()) is some(position) {
+      match (old @entries)[position].held {
+        none => not result.granted
+        some(hold) => if result.granted {
+          @entries[position].held == Hold { name: hold.name, until: extend.until }
+            and extend.until > hold.until
+            and extend.until >= request.date
+        } else {
+          not (request.date <= hold.until and hold.until < extend.until)
+        }
+      }
+    }
+  }
+
+  // An extension never shortens a hold, and never changes anyone's current name or free renames.
+  claim if request.action.value is :extend(_) {
+    @entries.size == old @entries.size
+      and every position, entry in old @entries { @entries[position].is_no_worse_than(entry) }
   }
 
   if @mistake_in(request) is some(mistake) { fail BadRequest { number: request.number, mistake } }

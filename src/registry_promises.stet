@@ -27,7 +27,8 @@ pub proof fn nobody_has_a_held_name(registry: Registry) {
 }
 
 // If I return by my hold's last day, not having renamed, I get my held name. Before that, others
-// may ask for anything, and I may be refused any number of renames.
+// may ask for anything, and I may be refused any number of renames. The last day is the merge's, or
+// that of the latest extension that I was granted, however late.
 pub fn a_held_name_waits(
   merged: Merge,
   settlement: Settlement,
@@ -44,18 +45,24 @@ pub fn a_held_name_waits(
 
   me = my_return.claimant()
   hold = settlement.outcomes[mine].held else return true
-  if my_return.date > hold.until { return true }
 
-  var registry = Registry.new(merged, settlement)
+  var registry = Registry.new(merged, settlement), last_day = hold.until
   for request in earlier {
-    invariant registry.positions.get(me) == mine and registry.entries[mine].held == hold
+    invariant registry.positions.get(me) == mine
+    invariant registry.entries[mine].held == Hold { name: hold.name, until: last_day }
+    invariant last_day >= hold.until
 
     answer = registry.answer(request)
-    if request.claimant() == me and (answer.granted or request.action.value is :take_held) {
+    if request.claimant() != me { continue }
+
+    if request.action.value is :extend(extend) {
+      if answer.granted { last_day = extend.until }
+    } else if answer.granted or request.action.value is :take_held {
       return true
     }
   }
 
+  if my_return.date > hold.until and my_return.date > last_day { return true }
   registry.answer(my_return).granted and registry.find(me)?.name == hold.name
 }
 
@@ -76,6 +83,16 @@ spec fn Registry.is_clear_of_others(self, key: Key, asker: Position) -> Bool {
       or holder == asker
       or @entries[holder].held is not some(hold)
       or @today > hold.until)
+}
+
+// It has the same name and free renames, and any hold is of the same name for at least as long.
+spec fn Entry.is_no_worse_than(self, before: Entry) -> Bool {
+  @name == before.name
+    and @temporary == before.temporary
+    and @free_renames == before.free_renames
+    and if before.held is some(was) {
+      @held is some(hold) and hold.name == was.name and hold.until >= was.until
+    }
 }
 
 spec fn Registry.changed_only(self, position: Position, before: Registry) -> Bool {
