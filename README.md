@@ -1,6 +1,6 @@
 # Names after a server merge
 
-A library, with a small command, that decides who keeps each character or guild name when game worlds merge. It returns final names, temporary names, compensation, and a private explanation for everyone who lost. It then judges the returns, renames and new names that follow.
+A library, with a small command, that decides who keeps each character or guild name when game worlds merge. It returns final names, temporary names, compensation, and a private explanation for everyone who lost. It then judges the returns, renames, new names and extensions of holds that follow.
 
     stet build
     tmp/main examples/two-worlds.json                # the whole settlement, as JSON
@@ -58,7 +58,8 @@ fn main() {
   settlement = merge.settle(merged)
   var registry = Registry.new(merged, settlement)
 
-  // The other actions are :rename(requests.Rename { … }) and :create(requests.Create { … }).
+  // The other actions are :rename(requests.Rename { … }), :create(requests.Create { … }) and
+  // :extend(requests.Extend { until }).
   date = Date.of(2027, 3, 1) else panic("that's a date")
   request = Request { number: 1, date, world: "south", id: "2", action: Flat(:take_held) }
   Console.print(registry.answer(request).message)
@@ -140,12 +141,22 @@ A letter may look like one run of other letters, as m does "rn", and those may l
 | `return` | | Takes the held name, and spends no rename. After the hold's last day, the name has to be free. Granted or not, the hold is then gone |
 | `rename` | `name`, and perhaps `paid` | Spends the free rename, unless `paid` is true. A granted one ends the hold, and a refused one changes nothing |
 | `create` | `name`, `player` | Adds a character or guild with no free rename, if the name is granted |
+| `extend` | `until` | Makes that date the hold's last day. It has to be later than the last day so far, and not before the request's date. After the hold's last day, the name has to be free. A refused one changes nothing |
 
 A name is granted if it's allowed for that kind, and matches none of these:
 - another claimant's current name, even a temporary one;
 - a name that's held for another, through the hold's last day;
 - a name that another gave up by a rename or return, through `set_aside_days` after that day;
 - a name that was invalid at the merge, unless the asker's name going into the merge matches it too.
+
+A hold may be extended any number of times, until a return or a granted rename ends it. The merge's own settlement and explanations keep the first date.
+
+| An `extend` is told | If |
+|-|-|
+| `No name is held for you.` | There never was a hold, or it has been ended |
+| `That date wouldn't extend your hold.` | Otherwise, `until` is too early |
+| `"Gale" isn't available, because it or a name like it is in use or set aside.` | Otherwise, the last day has passed, and the name is no longer free |
+| `"Gale" is held for you through 2027-12-31.` | It's granted |
 
 The output has `answers`, each with `number`, `granted` and `message`, and `names`, in the order of the outcomes and then of creation. Each of those has `claimant`, `player`, `name`, `temporary`, `free_renames`, and `held` if a hold lasts on the last request's date. With `--player`, it's only that player's answers, as in `Request 3: "Gale" is now yours.`
 
@@ -163,7 +174,8 @@ These are proved of what `settle` returns, for a merge of any size. [src/promise
 
 These are proved of a `Registry`, after any requests. [src/registry_promises.stet](src/registry_promises.stet) and `Registry.answer` have the claims.
 - **Names.** Every name is allowed by the merge's rules, no two match, and none matches a name whose hold still lasts. That the settlement starts out so is checked by every call of `Registry.new`.
-- **Holds.** A return that's answered by the hold's last day gets the held name, unless that claimant has already returned or been granted a rename, whatever others have asked for.
+- **Holds.** A return that's answered by the hold's last day gets the held name, unless that claimant has already returned or been granted a rename, whatever others have asked for. That includes a last day that came from an extension, even a late one.
+- **Extensions.** One that's granted makes `until` the last day of the same hold, and `until` is never before the request's date. One that's asked for by the hold's last day, to a later day, is always granted. None shortens a hold or changes anyone's name or free renames, and a refused one changes nobody's hold.
 - **Others.** A request never changes another claimant's name or free renames, or ends their hold early. One that fails with a `BadRequest` changes nothing.
 
 Two more are proved in src/merge.stet and src/main.stet:
@@ -177,7 +189,7 @@ These are only tested:
 - **What's valid.** Characters and spacing are compared with a model on short names. The words for those faults are checked on examples.
 - **Temporary names.** That one is found, how it's spelled, and that it's like no name that anyone asked for.
 - **Refusals.** Which tables are refused, including for a plain spelling or the limit of 64 letters, that entries are named as they were typed, and that a refusal has the same words in any order of input. JSON that can't be read is the exception: its first mistake is named by its place in the file.
-- **Answers to requests.** When a rename, a create or a late return is granted, what it spends and the answer's words are compared with a model on drawn requests. Those also check that an answer is the same in any order of the list, and with or without higher numbers, and that `Registry.new` accepts what `settle` returned. Which requests refuse the whole run is checked on examples.
+- **Answers to requests.** When a rename, a create, a late return or a late extension is granted, what it spends and the answer's words are compared with a model on drawn requests. Those also check that an answer is the same in any order of the list, and with or without higher numbers, and that `Registry.new` accepts what `settle` returned. Which requests refuse the whole run is checked on examples.
 - **The list of conflicts,** which is compared with a model.
 - **Privacy beyond the words.** `--player` prints the same when the others' worlds, ids, players, spellings and dates are changed without changing the ranking. An explanation is the same whether a missed alternative is in use, held or was invalid, apart from a temporary name's suffix. A loser can still tell that an alternative isn't available, and a suffix such as Storm4 hints at how many others lost that name.
 - **The command,** apart from the claim above: its JSON, its exit codes and a large merge with its requests.
