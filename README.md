@@ -163,33 +163,37 @@ The output has `answers`, each with `number`, `granted` and `message`, and `name
 The whole run is refused for a field that's unknown, missing or another action's. It's also refused, naming the lowest such number, for a repeated number, a date before the merge or before a lower number's date, an unknown claimant, or a `create` of one that exists.
 
 ## What's proved, and what's tested
+A name is *allowed* if it's valid and matches no reserved name. The proofs take the code's word for which names match, which characters and spacing are valid, and which tables can be used: those are only tested. They also cover only calls that finish, so they don't rule out a panic, or running out of time or memory.
+
 These are proved of what `settle` returns, for a merge of any size. [src/promises.stet](src/promises.stet) has the claims.
 - **Outcomes.** Every claimant has exactly one. They're in the order of the ranking above, worked out from the studio's dates, down to the tie-break.
-- **Allowed names.** Every final or held name is valid, has a length that the policy allows, and matches no reserved name. A name is only called too short, too long or reserved if it is. No two claimants have final or held names that match.
-- **Keeping.** A name is kept just if it's allowed and no stronger claimant had an allowed one that matches it, so an uncontested one is always kept. Nobody gets a name that matches one which only someone else had.
-- **Alternatives.** A loser only passes over an allowed alternative if someone else had a name like it, or a stronger claimant got one. A weaker claimant only ends with it if it was theirs already. Nobody is given an alternative that they didn't list, and it's held, for the policy's days, just if they're absent.
+- **Allowed names.** Every final or held name is allowed, and has a length within the policy's limits. No two claimants have final or held names that match. A name is only called too short, too long or reserved if it is.
+- **Keeping.** An allowed name is kept, unless a stronger claimant had an allowed one that matches it. Every other name is lost, so an invalid or reserved one is lost even if it's uncontested. Nobody gets a name that matches one which only someone else had.
+- **Alternatives.** A loser only misses an allowed alternative if someone else had a name like it, or a stronger claimant got one. It never goes to a weaker claimant, unless it was theirs already. Nobody is given an alternative that they didn't list. An absent player's is held for the policy's days, and anyone else gets theirs at once.
 - **Compensation.** Every loser gets exactly the policy's credits and one free rename, and a keeper gets nothing.
-- **Explanations.** Every loser gets one, with exactly the words in [src/wording.stet](src/wording.stet). It gives their own names, hold and credits, the alternatives that they passed over and why, and one reason. That's the name's own fault, or else the first rule of the ranking that put its keeper ahead, and the words for that rule are true of the records. An allowed alternative that was missed always gets one sentence, whatever the cause, and it's true: a name like it is another claimant's final or held name, or was their invalid one.
-- **Order.** Reordering the claimants, their dates, the reserved names, the table's rows or a row's entries gives the same settlement. If a merge is settled in one order, it's refused in none.
+- **Explanations.** Every loser gets one, with exactly the words in [src/wording.stet](src/wording.stet). It gives their own names, hold and credits, the alternatives that they missed, and one reason for the loss. The reason is what was wrong with the name, or else the first rule of the ranking that put its keeper ahead, in words that are true of the records.
+- **Missed alternatives.** An allowed one always gets the same sentence, whatever the cause. That sentence is true: it matches another claimant's final or held name, or the invalid name that one had.
+- **Order.** Reordering the claimants, their dates, the reserved names, the table's rows or a row's entries gives the same settlement. If a merge is settled in one order, it's settled in all.
 
 These are proved of a `Registry`, after any requests. [src/registry_promises.stet](src/registry_promises.stet) and `Registry.answer` have the claims.
-- **Names.** Every name is allowed by the merge's rules, no two match, and none matches a name whose hold still lasts. That the settlement starts out so is checked by every call of `Registry.new`.
-- **Holds.** A return that's answered by the hold's last day gets the held name, unless that claimant has already returned or been granted a rename, whatever others have asked for. That includes a last day that came from an extension, even a late one.
-- **Extensions.** One that's granted makes `until` the last day of the same hold, and `until` is never before the request's date. One that's asked for by the hold's last day, to a later day, is always granted. None shortens a hold or changes anyone's name or free renames, and a refused one changes nobody's hold.
-- **Others.** A request never changes another claimant's name or free renames, or ends their hold early. One that fails with a `BadRequest` changes nothing.
+- **Names.** Every name is allowed, no two match, and none matches a name whose hold still lasts. `Registry.new` checks on every call that the settlement starts out that way, but not that it has every claimant.
+- **Holds.** A return that's dated by the hold's last day gets the held name, whatever others have asked for, unless that claimant has already returned or been granted a rename. That includes a last day that came from an extension, even a late one.
+- **Extensions.** One that's dated by the hold's last day, and asks for a later day, is granted. Any that's granted makes `until` the hold's last day, and that's never before the request's date. None shortens a hold or changes anyone's name or free renames, and a refused one changes nobody's hold.
+- **Others.** A request never changes another claimant's name or free renames, or ends their hold early.
+- **Mistakes.** If `answer` fails with a `BadRequest`, nothing changes. That isn't so of `answer_all`, which leaves the lower numbers decided and returns no answers.
+
+Those rules are about what the registry records when `answer` accepts a request. It's only tested that a sound request is accepted, that `answer_all` and the command put every request in turn, and that `names` and `find` show holds and free renames as they're recorded.
 
 Two more are proved in src/merge.stet and src/main.stet:
 - A merge is refused if a claimant is listed twice, a date is after the merge, a hold would end after 9999, a `min_length` is above 255, or the table can't be used. Any other refusal says that no temporary name is left. That none is left is only tested.
-- With `--player`, the command's `run` prints just that player's explanations on standard output, or with `--requests` just the answers that are marked as theirs, or nothing if the input is refused. That each answer is marked with the right player, and that `main` adds nothing, is only tested.
-
-The proofs stop at calls that finish, so they don't rule out a panic, or running out of time or memory. They also take the code's word for which names match, which characters and spacing are valid, and which tables can be used.
+- With `--player`, standard output has just that player's explanations, or with `--requests` just the answers that are marked as theirs. It has nothing if the input is refused. That each answer is marked with the right player, and that `main` adds nothing to what `run` prints, is only tested.
 
 These are only tested:
 - **What matches.** That neither too little nor too much does is compared with a model on drawn tables, and tried on every character up to U+1FFFF. Rows are tried beside each of those letters and digits, and drawn tables are compared with the same ones cut into pairs.
 - **What's valid.** Characters and spacing are compared with a model on short names. The words for those faults are checked on examples.
 - **Temporary names.** That one is found, how it's spelled, and that it's like no name that anyone asked for.
 - **Refusals.** Which tables are refused, including for a plain spelling or the limit of 64 letters, that entries are named as they were typed, and that a refusal has the same words in any order of input. JSON that can't be read is the exception: its first mistake is named by its place in the file.
-- **Answers to requests.** When a rename, a create, a late return or a late extension is granted, what it spends and the answer's words are compared with a model on drawn requests. Those also check that an answer is the same in any order of the list, and with or without higher numbers, and that `Registry.new` accepts what `settle` returned. Which requests refuse the whole run is checked on examples.
+- **Answers to requests.** Drawn requests are compared with a model, for whether a rename, a create, a late return or a late extension is granted, the name that it gives, the free renames that each claimant starts with and spends, and every answer's words. Those also check that an answer is the same in any order of the list, and with or without higher numbers, and that `Registry.new` accepts what `settle` returned. Which requests refuse the whole run is checked on examples.
 - **The list of conflicts,** which is compared with a model.
 - **Privacy beyond the words.** `--player` prints the same when the others' worlds, ids, players, spellings and dates are changed without changing the ranking. An explanation is the same whether a missed alternative is in use, held or was invalid, apart from a temporary name's suffix. A loser can still tell that an alternative isn't available, and a suffix such as Storm4 hints at how many others lost that name.
 - **The command,** apart from the claim above: its JSON, its exit codes and a large merge with its requests.
