@@ -3,7 +3,7 @@ import server/scenarios { CommandResult, run_command }
 import ./claimants { Claimant }
 import ./helpers { days_ago, ideograph, merge_date }
 import ./merge { Policy }
-import ./rulebook { Format, Formats }
+import ./rulebook { Format, Formats, Kind }
 
 const example: Str = embed "../examples/two-worlds.json"
 const example_requests: Str = embed "../examples/requests.json"
@@ -735,4 +735,60 @@ test "an extension for an unknown claimant refuses the run" with scenarios {
   ]
   expect run_requests(storms[..3], events)
     == refusal("request 2 is for character 1 of west, which doesn't exist")
+}
+
+// The tests below are of names that pose as others.
+
+// Each name is a claimant's, the oldest first. Ann has the first `anns` of them, and Ben the rest.
+fn named(names: [Text], anns: Size, kind: Kind = :character) -> Merge {
+  var claimants = List<Claimant>()
+  for at, name in names {
+    (world, player) = if at < anns { ("north", "ann") } else { ("south", "ben") }
+    created = days_ago(2564 - at)
+    claimants.push(Claimant { kind, world, id: "{at + 1}", player, name, created })
+  }
+
+  Merge { date: merge_date(), claimants }
+}
+
+// Ben must have lost just these names, each for its reason, and have been given its temporary name.
+fn expect_losses(merged: Merge, losses: [(Str, Str, Str)]) {
+  kind = merged.claimants[0].kind.name
+  letters = losses.map(((name, reason, temporary)) => """
+    Your {kind} "{name}" from south couldn't keep its name, because {reason}.
+    It has the temporary name "{temporary}" until you choose another.
+    You receive 100 credits and 1 free rename.
+
+    """)
+
+  with_tool(() => {
+    expect run_command("--player ben", json.encode(merged))
+      == CommandResult { stdout: letters.join("\n") }
+  })
+}
+
+const is_later = "another with the same name, or one like it, was created earlier"
+const is_reserved = "that name is reserved, or looks like a reserved name"
+
+test "a stretched name is the same name, and strokes alone aren't one" with scenarios {
+  merged = Merge {
+    ..named(["محمد", "محـمد", "مديـر", "ـــ", "سـالم"], anns: 1),
+    reserved: ["مدير"],
+  }
+
+  expect_losses(merged, [
+    ("محـمد", is_later, "محـمد2"),
+    ("مديـر", is_reserved, "Player2"),
+    ("ـــ", "that name has no letter or digit", "Player3"),
+  ])
+}
+
+test "a name that's padded with a blank is lost" with scenarios {
+  names: List<Text> = ["Bob", "Admin\u{13441}", "Bob\u{16fe4}", "Eve\u{13442}"]
+  has_bad_character = "that name has a character that names can't have"
+  expect_losses(Merge { ..named(names, anns: 1), reserved: ["Admin"] }, [
+    (names[1], is_reserved, "Player2"),
+    (names[2], has_bad_character, "Player3"),
+    (names[3], has_bad_character, "Player4"),
+  ])
 }
