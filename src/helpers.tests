@@ -1,5 +1,6 @@
-// Short ways to describe claimants in tests.
+// Short ways to describe claimants and characters in tests.
 import time { Date }
+import unicode
 import ./claimants { Claimant }
 
 pub fn merge_date() -> Date { Date.of(2027, 1, 8) else panic("that's a date") }
@@ -28,4 +29,20 @@ pub fn character(
 // As many different letters as a table needs, starting with 一.
 pub fn ideograph(number: Int) -> Text {
   "{Char.of(u32(0x4e00 + number)) else panic("that's an ideograph")}"
+}
+
+// This leaves out only the planes of rare ideographs, tags and private use.
+pub fn all_characters() -> List<Char> {
+  var all = List<Char>()
+  for code in 0..0x2_0000 {
+    if Char.of(u32(code)) is some(character) { all.push(character) }
+  }
+
+  all
+}
+
+// What can be put in a name without making it read as another: what's invisible, and the stroke.
+pub fn is_padding(character: Char) -> Bool {
+  unicode.is_default_ignorable(character)
+    or character is '\u{640}' | '\u{13441}' | '\u{13442}' | '\u{16fe4}'
 }

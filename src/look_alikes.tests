@@ -1,5 +1,5 @@
 import random
-import ./helpers { ideograph }
+import ./helpers { all_characters, ideograph, is_padding }
 
 fn matches(rows: [List<Text>], a: Str, b: Str) -> Bool {
   look_alikes = LookAlikes.new(rows)
@@ -72,7 +72,7 @@ test "a letter that looks like an accent doesn't become one" {
 }
 
 test "a table that can't be applied in full is refused" {
-  expect LookAlikes.new([["a", each("", "\u{200b}")]]) fails :empty_entry
+  expect LookAlikes.new([["a", each("", "\u{200b}", "\u{640}", "\u{13441}")]]) fails :empty_entry
   expect LookAlikes.new([["m", "rn"], ["m", "nn"]]) fails :tangled("m", "rn")
   expect LookAlikes.new([["v", "vv"]]) fails :tangled("v", "vv")
   expect LookAlikes.new([["ab", "cd"]]) fails :tangled("ab", "cd")
@@ -150,20 +150,10 @@ fn ascii(bytes: [u8]) -> Text { bytes.map(byte => "{Char(byte % 128)}").join("")
 fn is_distinct_character(character: Char) -> Bool {
   text = "{character}"
   unicode.is_printable(character)
-    and not unicode.is_default_ignorable(character)
+    and not is_padding(character)
     and unicode.nfkc(text) == text
     and unicode.fold_char(character) == character
     and unicode.nfc(unicode.fold_full(text)) == text
-}
-
-// This leaves out only the planes of rare ideographs, tags and private use.
-fn all_characters() -> List<Char> {
-  var all = List<Char>()
-  for code in 0..0x2_0000 {
-    if Char.of(u32(code)) is some(character) { all.push(character) }
-  }
-
-  all
 }
 
 test "no character in any script is dropped, or taken for one that the table doesn't pair it with" {
@@ -175,6 +165,69 @@ test "no character in any script is dropped, or taken for one that the table doe
 
   expect clashes == "o"
   expect keys.size > 70_000  // So the filter let the alphabets through.
+}
+
+test "a character is dropped just if it's padding" {
+  look_alikes = LookAlikes.new([])
+  strays = all_characters()
+    .filter(one => (look_alikes.key("x{one}x") == look_alikes.key("xx")) != is_padding(one))
+  expect strays == []
+}
+
+// Padding could part a run or a syllable, or keep accents from being put in order. U+FE77 is a
+// vowel sign on a stroke.
+const parted_pieces: List<Text> = [
+  "r",
+  "n",
+  "m",
+  "ح",
+  "ه",
+  "ㄱ",
+  "ㅏ",
+  "\u{301}",
+  "\u{323}",
+  "\u{345}",
+  "\u{651}",
+  "\u{fe77}",
+]
+
+const paddings: List<Text> = [
+  "",
+  "\u{640}",
+  "\u{200c}",
+  "\u{3164}",
+  "\u{13441}",
+  "\u{13442}",
+  "\u{16fe4}",
+]
+
+// Each piece is followed by its padding.
+type Padded = List<(u8, u8)> where it.size <= 5
+
+fn with_padding(picks: Padded) -> Text {
+  picks
+    .map(
+      ((piece, padding)) => parted_pieces[Int(piece) % parted_pieces.size]
+        + paddings[Int(padding) % paddings.size]
+    )
+    .join("")
+}
+
+fn without_padding(picks: Padded) -> Text {
+  with_padding(picks.map(((piece, _)) => (piece, u8(0)))).replace("\u{fe77}", "\u{64e}")
+}
+
+fn key_if_accepted(rows: [List<Text>], name: Str) -> Key? {
+  LookAlikes.new(rows).key(name) catch _ { return none }
+}
+
+test "padding never counts, wherever it is in a name or an entry" (name: Padded, entry: Padded) {
+  padded: List<List<Text>> = [["m", "rn"], ["口", without_padding(entry), with_padding(entry)]]
+  plain: List<List<Text>> = [["m", "rn"], ["口", without_padding(entry)]]
+  for picks in [name, entry] {
+    expect key_if_accepted(padded, with_padding(picks))
+      == key_if_accepted(plain, without_padding(picks))
+  }
 }
 
 test "every character matches its other cases and forms" {

@@ -1,3 +1,5 @@
+import ./helpers { all_characters, is_padding }
+
 fn usual() -> Rulebook {
   Rulebook.new(Formats {}, [["i", "1"], ["m", "rn"]], ["Admin", " Root "])
 }
@@ -54,17 +56,21 @@ table Piece    | text: Text  | class: Class {
   hyphen       | "-"         | :sign
   dash         | "\u{2013}"  | :sign
   filler       | "\u{3164}"  | :sign
+  blank        | "\u{13441}" | :sign
+  blank_accent | "\u{16fe4}" | :sign
+  stroke       | "\u{640}"   | :stroke
   selector     | "\u{fe0f}"  | :sign
 }
 
-type Class = letter | accent | digit | sign
+type Class = letter | stroke | accent | digit | sign
 
 // The rules for a valid name in NOTES.md, if the format lists only a space and a hyphen.
 fn is_valid(name: [Piece], format: Format) -> Bool {
   for at, piece in name {
     is_allowed = match piece.class {
-      :letter => true
-      :accent => name[..at].last_where(earlier => earlier.class is not :accent)?.class == :letter
+      :letter | :stroke => true
+      :accent => name[..at].last_where(earlier => earlier.class is not :accent)?.class
+        is some(:letter | :stroke)
       :digit => format.allows_digits
       :sign => piece is :hyphen
         or (piece is :space and 0 < at < name.size - 1 and name[at - 1] is not :space)
@@ -100,4 +106,20 @@ test "a name is reserved only if the whole of it matches a reserved one" (name: 
   if name.is_empty() or not name.is_ascii() { return }
   expect usual().fault(each(Kind.all), each(name + "Admin", "Admin" + name, "Ad{name}min"))
     != :reserved
+}
+
+test "no padding gets past a reserved name, even behind a space, or is a name by itself" {
+  rules = usual()
+  for one in all_characters().filter(character => is_padding(character)) {
+    for name in ["{one}Admin", "Ad{one}min", "Admin{one}", "Admin {one}", "{one} Admin {one}"] {
+      expect rules.fault(:guild, name) is not none
+    }
+
+    expect rules.fault(:guild, "{one}{one}") is not none
+  }
+}
+
+test "a stroke is valid wherever a letter is, but isn't one" {
+  expect usual().fault(:guild, each("ـسالم", "سـَالم", "سالم ـ", "سالم ـ علي", "ـ7")) is none
+  expect usual().fault(:guild, each("ـــ", "ـ ـ", "ـَـ", "\u{fe77}\u{fe77}")) == :no_letters
 }
