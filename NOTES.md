@@ -1,8 +1,7 @@
 # Notes
 
 ## Open questions about the spec
-- **What should a late extension be told if the name has gone to someone else?** The ticket lists no refusal for that, but a grant would promise a name that another has, against rule 10 or 11. So it's refused, in a late return's words: `"Gale" isn't available, because it or a name like it is in use or set aside.` It's also refused while the name is set aside for another who gave it up, or the refusal would show that it's in use, against rule 9. The player may ask again once it's free.
-- **Should a refusal of malformed JSON also be the same in any order?** It names the first bad field in the file, by its position, as in `"claimants[0].player": can't be empty`, so reordering the file changes those words. The alternative is to leave the position out, which makes the mistake hard to find. Every refusal of a merge that could be read is the same in any order.
+- **May a stretching stroke stand beyond a space at the end of a name, as in "Admin ـ"?** The ticket says that a stroke stays valid, but also that neither a stroke nor a space at an end gets past a name. So such a name is valid, and that space doesn't count in matching: it matches "Admin". Between words, as in "Red ـ Fox", the spaces still count, as they do in "Red - Fox".
 
 ## Rules that must always hold
 1. Nobody ends up with a name that matches mine, or looks like it.
@@ -18,6 +17,7 @@
 11. After every request, all names are allowed and no two match.
 12. An answer never changes when higher-numbered requests are added.
 13. An extension never shortens a hold, and never changes anyone's current name or free renames.
+14. Adding invisible characters or stretching strokes never gets past a taken or reserved name.
 
 ## Other rules
 - Characters and guilds share one pool of names, so a guild can lose its name to a character. A game with two pools can settle each in a run of its own.
@@ -27,9 +27,10 @@
 - Rows of the look-alike table that share a letter or a run are joined, whatever its case. So a row that pairs `I` with `l` also makes "Mail" match "Mall". An entry also stands for its plain spelling. That needn't be listed if it isn't ASCII, so `["u", "µ"]`, with the micro sign, also makes u match the Greek μ and its capital.
 - A row that pairs two plain letters also pairs their accented forms. Otherwise accents count, as do spaces and punctuation.
 - A modern Korean syllable is one letter, and so is each loose consonant or vowel, as in "ㅋㅋ". But loose ones that spell a syllable, as "ㄱㅏ" does, count as that syllable, and so do their look-alikes. A row of loose ones also reaches inside syllables, so with `["ㅇ", "o"]`, 애 and 에 become runs, and can't be paired.
-- A table is refused if it has an empty entry, or if it needs two different runs of letters to match, as `m` with both `rn` and `nn` does, or a letter to match a run that has that letter. The refusal names two entries of one row, as the studio typed them. The command escapes any control character or direction mark in them.
+- The invisible characters are those that Unicode calls default ignorable, and U+13441, U+13442 and U+16FE4. One is only valid in a name if the format's `punctuation` lists it.
+- A table is refused if it has an entry that's empty, or has only invisible characters and stretching strokes, or if it needs two different runs of letters to match, as `m` with both `rn` and `nn` does, or a letter to match a run that has that letter. The refusal names two entries of one row, as the studio typed them. The command escapes any control character or direction mark in them.
 - The limit of 64 letters also holds for a single row. It counts the letters of plain spellings, each with its accents, and its refusal names no entry. Letters that cling together, such as bare accents, also reach it once they're longer than 64 of the table's longest entry.
-- A valid name has letters of any script, with their accents, and the digits and punctuation that its format allows. It has at least one letter or digit, and no space at an end or beside another. Its length counts code points.
+- A valid name has letters of any script, with their accents, and the digits and punctuation that its format allows. It has at least one letter or digit, and no space at an end or beside another. A stretching stroke is valid wherever a letter is, but doesn't count as that one letter, even with a vowel sign on it. A name's length counts code points.
 - A reserved name only blocks whole names that match it, and not longer ones that contain it.
 - Matching names contest each other even if they're from one world, or belong to one player. An invalid name contests nothing.
 - If a name is invalid, only its owner may take a valid spelling of it as an alternative. For anyone else it's set aside, even if nobody ends up with it. They're told that it "isn't available, because it or a name like it is in use or set aside", as they are of a name that's in use or held.
@@ -44,6 +45,7 @@
 - A name that was invalid at the merge stays set aside for good, even after its owner has taken another. So does a valid name like it: if "W0lf" was invalid, nobody new can have "Wolf" once its keeper gives it up.
 - A hold that ends without a return leaves its name free at once, though a late extension may hold it again. Only a name that was in use, even a temporary one, is set aside when it's given up.
 - A late `return` that's refused gets the words for a name that isn't available. It ends the hold too, so there's none left to extend.
+- A late `extend` is refused while the name is another's, or is set aside for another who gave it up. The player may ask again once it's free.
 - An `extend` whose date wouldn't extend the hold is told that, whether or not the name is still free.
 - If a repeated number also has another mistake, the refusal says that it's repeated. A `create` of a claimant that exists refuses the run even if its name would have been refused.
 - With an empty list of requests, `names` is as of the merge's date.

@@ -74,7 +74,7 @@ Numbers have to rise. Where the command would refuse the whole run, `answer` fai
 The claims come with the files, so your first `stet prove` takes a minute or so longer.
 
 ## How names are settled
-1. **Matching.** Names match if they differ only in case, width or style (as `ﬁ` and `𝐁` do), invisible characters, how an accent was typed, or the studio's look-alikes. Characters and guilds share one pool.
+1. **Matching.** Names match if they differ only in case, width or style (as `ﬁ` and `𝐁` do), invisible characters, Arabic's stretching stroke (U+0640), how an accent was typed, or the studio's look-alikes. Characters and guilds share one pool.
 2. **Ranking.** A claimant that was played lately comes first, then one whose player is playing another character, and then one whose player is absent. Among equals, more days played wins, then the older claimant, and then the first by world and id. Days count however long ago they were, so a player who comes back has their full claim. A day before `created` counts too, since a transfer resets that date.
 3. **Keeping.** Each name goes to its strongest claimant, even an absent one. Nobody keeps a name that's invalid or matches a reserved one.
 4. **Alternatives.** Those who lost take turns, the strongest first, and each gets their first alternative that's allowed and free. It's never free if it matches a name that only someone else had.
@@ -109,7 +109,7 @@ The claims come with the files, so your first `stet prove` takes a minute or so 
 Set `formats` to the game's own rules, because a name that breaks them is replaced. A format that you give needs both lengths, and allows no punctuation unless it lists some. `min_length` can't be above 255, and `max_length` has no such limit.
 
 ### The look-alike table
-An entry's *plain spelling* is what's left once case, width, style and invisible characters are removed: ss for `ß`, s for `ſ` and a for `Ａ`. Names are compared by their plain spellings, so "Straße" matches "STRASSE" without any row.
+An entry's *plain spelling* is what's left once case, width, style, invisible characters and stretching strokes are removed: ss for `ß`, s for `ſ` and a for `Ａ`. Names are compared by their plain spellings, so "Straße" matches "STRASSE" without any row.
 
 For the same reason, **a row can't tell `ß` from ss.** `["B", "ß"]` would stop "ßob" from posing as Bob, but would also make Bob match Boss. So a table is refused if an entry isn't all ASCII but its plain spelling is, unless you list that spelling too, in ASCII of any case. It has to be in the same row, or in one that's linked to it, directly or through others, by entries typed exactly alike.
 
@@ -129,6 +129,8 @@ A letter may look like one run of other letters, as m does "rn", and those may l
 ```
 
 **For Turkish,** add the row `["i", "ı", "İ"]`. Without it, "Kılıç" doesn't match "KILIÇ", nor "İpek" "ipek". With it they do, and so do "sık" and "sik".
+
+**These still need rows:** small capitals ("ᴀᴅᴍɪɴ"), as in `["a", "ᴀ"]`, an extra dot on an i, as in `["i", "i\u0307"]`, and Greek capitals without their accent ("ΝΙΚΟΣ" for "Νίκος"), as in `["ι", "ί"]`.
 
 ## Output
 `outcomes` has an entry for each claimant, with its `name` and a `status` of `kept`, `alternative` or `temporary`. A loser's also has `compensation`, `explanation` and perhaps `held`. `conflicts` lists each contested name's keeper and losers. A player may see their own outcomes, but the whole settlement is for the studio alone.

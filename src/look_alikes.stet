@@ -2,6 +2,7 @@
 // are equal.
 import graph
 import unicode
+import ./characters { is_invisible, never_counts }
 
 // What a name is compared by. It's never shown to anyone.
 pub type Key = Text
@@ -59,7 +60,17 @@ pub fn LookAlikes.new(rows: [List<Text>]) -> LookAlikes {
 }
 
 pub fn LookAlikes.key(self, name: Str) -> Key {
-  @letters.swap_letters(@characters.swap_characters(fold(name)))
+  @letters.swap_letters(@characters.swap_characters(fold(without_stroked_ends(name))))
+}
+
+// A stroke is valid beside a space, so "Admin ـ" would otherwise be "Admin" with a space at its
+// end. A name that has a space at an end already is left as it is, to be refused for that.
+fn without_stroked_ends(name: Str) -> Str {
+  if name.is_ascii() { return name }
+
+  visible = unicode.trim_where(name, is_invisible)
+  if unicode.trim(visible) != visible { return name }
+  unicode.trim_where(visible, character => never_counts(character) or character.is_space())
 }
 
 // Sorts the entries, and then the rows, by their plain spellings. How they were typed only breaks a
@@ -98,16 +109,19 @@ fn characters_of(row: [Text]) -> List<Text> {
 }
 
 // Returns the plain spelling, without the differences that never count: case, width, style,
-// invisible characters, and how an accent was typed.
+// invisible characters, strokes, and how an accent was typed.
 fn fold(text: Str) -> Text {
   if text.is_ascii() { return text.lower_ascii() }
 
-  var visible = ""
+  var counted = ""
   for character in text.chars {
-    if not unicode.is_default_ignorable(character) { visible.push_char(character) }
+    if not never_counts(character) { counted.push_char(character) }
   }
 
-  unicode.nfkd(unicode.fold_full(unicode.nfkd(visible)))
+  // A vowel sign that's drawn on a stroke has only now been parted from it.
+  decomposed = unicode.nfkd(counted)
+  if decomposed.chars.any(never_counts) { return fold(decomposed) }
+  unicode.nfkd(unicode.fold_full(decomposed))
 }
 
 // Splits folded text into letters, each with its accents. A Korean syllable is one letter.

@@ -53,6 +53,12 @@ test "Turkish names match across case only with a row" {
   expect matches([["i", "ı", "İ"]], a, b)
 }
 
+test "small capitals, an extra dot and Greek capitals match only with rows" {
+  (a, b) = each(("ᴀda", "Ada"), ("Admi\u{307}n", "Admin"), ("ΝΙΚΟΣ", "Νίκος"))
+  expect not matches([], a, b)
+  expect matches([["a", "ᴀ"], ["i", "i\u{307}"], ["ι", "ί"]], a, b)
+}
+
 test "rows that share an accented letter or a run are joined too" {
   (cyrillic_e, cyrillic_ae) = ("\u{435}", "\u{4d5}")
   expect matches([["é", "e"], ["é", cyrillic_e]], "Zoë", "Zo\u{451}")
@@ -248,13 +254,17 @@ test "every character matches its other cases and forms" {
 fn has_mark_category(character: Char) -> Bool { unicode.category(character).label.starts_with("M") }
 
 // Returns the letters and digits beside which the row's spellings don't match. It leaves out those
-// that Unicode makes an accent on a spelling, or composes with it, since that's another letter.
+// that Unicode makes an accent on a spelling, with or without a stroke, or composes with it, since
+// that's another letter.
 fn letters_that_stop(row: List<Text>) -> Text {
   look_alikes = LookAlikes.new([row])
   var strays = ""
   for character in all_characters().filter(one => unicode.is_letter(one) or unicode.is_digit(one)) {
     other = unicode.nfkc("{character}")
-    if has_mark_category(other.char_list()[0]) { continue }
+    if other.trim_prefix("\u{640}").char_list().first() is some(first)
+        and has_mark_category(first) {
+      continue
+    }
 
     for names in [row.map(entry => "{character}{entry}"), row.map(entry => "{entry}{character}")] {
       sizes = row.map(entry => entry.char_count() + other.char_count())

@@ -1,5 +1,6 @@
 // Decides which names anyone may have.
 import unicode
+import ./characters { is_invisible, is_stroke }
 import ./look_alikes { Key, LookAlikes }
 
 pub type Kind = character | guild
@@ -113,7 +114,7 @@ fn Format.fault(self, name: Str) -> Fault? {
   for character in name.chars {
     is_letter = is_visible_letter(character) or (follows_letter and is_accent(character))
     if is_letter or (@allows_digits and unicode.is_digit(character)) {
-      has_letter_or_digit = true
+      if not is_stroke(character) and not is_accent(character) { has_letter_or_digit = true }
     } else if not @punctuation.chars.any(allowed => allowed == character) {
       return :bad_character
     }
@@ -126,11 +127,10 @@ fn Format.fault(self, name: Str) -> Fault? {
 
 // Unicode has a few letters that are blank, such as the Hangul filler.
 fn is_visible_letter(character: Char) -> Bool {
-  unicode.is_letter(character) and not unicode.is_default_ignorable(character)
+  unicode.is_letter(character) and not is_invisible(character)
 }
 
 // This includes the vowel signs of scripts such as Devanagari and Thai.
 fn is_accent(character: Char) -> Bool {
-  unicode.category(character) is :nonspacing_mark | :spacing_mark
-    and not unicode.is_default_ignorable(character)
+  unicode.category(character) is :nonspacing_mark | :spacing_mark and not is_invisible(character)
 }
