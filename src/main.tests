@@ -792,3 +792,58 @@ test "a name that's padded with a blank is lost" with scenarios {
     (names[3], has_bad_character, "Player4"),
   ])
 }
+
+// Ann's guild is Red Fox, and Ben's have these names. The format allows other spaces, and a joiner.
+fn spaced_guilds(names: [Text]) -> Merge {
+  guild = Format { min_length: 2, max_length: 24, punctuation: " \u{3000}\u{a0}\u{200c}" }
+  Merge {
+    ..named(["Red Fox"] + names, anns: 1, kind: :guild),
+    reserved: ["Admin"],
+    policy: Policy { formats: Formats { guild } },
+  }
+}
+
+test "a name with a wide space at an end, or beside another, is lost" with scenarios {
+  names: List<Text> = [
+    "Red Fox\u{3000}",
+    "Admin\u{3000}",
+    "\u{a0}Admin",
+    "Red \u{3000}Fox",
+    "Blue\u{3000}Fox",
+  ]
+  has_bad_spacing = "that name has a space at one end, or two in a row"
+  expect_losses(spaced_guilds(names), [
+    (names[0], has_bad_spacing, "Guild2"),
+    (names[1], has_bad_spacing, "Guild3"),
+    (names[2], has_bad_spacing, "Guild4"),
+    (names[3], has_bad_spacing, "Guild5"),
+  ])
+}
+
+test "such a name can't be created, even if a joiner hides the space" with scenarios {
+  names: List<Text> = [
+    "Admin\u{3000}",
+    "Admin \u{200c}",
+    "Red \u{200c} Fox",
+    "Red\u{3000}Fox",
+    "Blue\u{a0}Fox",
+  ]
+  var events = List<Text>()
+  for at, name in names {
+    fields = `"kind": "guild", "player": "ben", "name": ` + json.quote(name)
+    events.push(event(at + 1, "2027-02-01", "create", "south {at + 1}", fields))
+  }
+
+  list = "[" + events.join(", ") + "]"
+  scenarios.run(main, autostart: false, files: [("requests.json", list)], () => {
+    input = json.encode(spaced_guilds([]))
+    expect run_command("--requests requests.json --player ben", input).stdout == """
+      Request 1: "Admin\u{3000}" has a space at one end, or two in a row.
+      Request 2: "Admin \u{200c}" has a space at one end, or two in a row.
+      Request 3: "Red \u{200c} Fox" has a space at one end, or two in a row.
+      Request 4: "Red\u{3000}Fox" isn't available, because it or a name like it is in use or set aside.
+      Request 5: "Blue\u{a0}Fox" is now yours.
+
+      """
+  })
+}
