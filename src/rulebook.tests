@@ -123,3 +123,52 @@ test "a stroke is valid wherever a letter is, but isn't one" {
   expect usual().fault(:guild, each("ـسالم", "سـَالم", "سالم ـ", "سالم ـ علي", "ـ7")) is none
   expect usual().fault(:guild, each("ـــ", "ـ ـ", "ـَـ", "\u{fe77}\u{fe77}")) == :no_letters
 }
+
+fn allowing(punctuation: Str) -> Rulebook {
+  guild = Format { min_length: 1, max_length: 24, punctuation }
+  Rulebook.new(Formats { guild }, [], ["Admin"])
+}
+
+// Returns every text of up to `size` of these parts, including the empty one.
+fn texts_of(parts: [Text], size: Int) -> List<Text> {
+  var texts: List<Text> = [""]
+  for _ in 0..size {
+    texts = [""] + texts.flat_map(text => parts.map(part => part + text))
+  }
+
+  texts
+}
+
+fn all_spaces() -> List<Text> {
+  all_characters().filter(one => one.is_space()).map(one => "{one}")
+}
+
+test "spacing is bad just if an allowed space leaves a word with nothing to see" {
+  invisible = each("\u{200c}", "\u{3164}", "\u{13441}", "\u{16fe4}")
+  for space in all_spaces() {
+    rules = allowing(" " + space + invisible)
+    for name in texts_of(["a", " ", space, invisible], 5) {
+      words = name.replace(invisible, "").replace(space, " ").split(' ').list()
+      has_empty_word = words.size > 1 and words.has("")
+      expect (rules.fault(:guild, name) == :bad_spacing) == has_empty_word
+      expect (rules.fault(:guild, name) is none) == (name.has('a') and not has_empty_word)
+    }
+  }
+}
+
+test "no spaces or padding at its ends get past a name, whatever the format allows" {
+  for space in all_spaces() {
+    rules = allowing(" \u{200c}" + space)
+    ends = texts_of([" ", space, "\u{200c}", "\u{640}"], 2)
+    for name in ends.flat_map(start => ends.map(end => "{start}Red Fox{end}")) {
+      expect rules.fault(:guild, name) is not none or rules.key(name) == rules.key("Red Fox")
+      expect rules.fault(:guild, name.replace("Red Fox", "Admin")) is not none
+    }
+  }
+}
+
+test "a space or an invisible character that the format doesn't allow is a bad character" {
+  name = each("Fox\u{3000}", "Red \u{a0}Fox", "Fox \u{200c}", "Red \u{200c} Fox")
+  expect usual().fault(:guild, name) == :bad_character
+  expect usual().fault(:character, "Fox ") == :bad_spacing
+}
