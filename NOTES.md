@@ -17,7 +17,7 @@
 11. After every request, all names are allowed and no two match.
 12. An answer never changes when higher-numbered requests are added.
 13. An extension never shortens a hold, and never changes anyone's current name or free renames.
-14. Adding invisible characters or stretching strokes never gets past a taken or reserved name.
+14. Adding invisible characters or stretching strokes never gets past a taken or reserved name. Nor does a space at an end.
 
 ## Other rules
 - Characters and guilds share one pool of names, so a guild can lose its name to a character. A game with two pools can settle each in a run of its own.
@@ -31,6 +31,7 @@
 - A table is refused if it has an entry that's empty, or has only invisible characters and stretching strokes, or if it needs two different runs of letters to match, as `m` with both `rn` and `nn` does, or a letter to match a run that has that letter. The refusal names two entries of one row, as the studio typed them. The command escapes any control character or direction mark in them.
 - The limit of 64 letters also holds for a single row. It counts the letters of plain spellings, each with its accents, and its refusal names no entry. Letters that cling together, such as bare accents, also reach it once they're longer than 64 of the table's longest entry.
 - A valid name has letters of any script, with their accents, and the digits and punctuation that its format allows. It has at least one letter or digit, and no space at an end or beside another. A stretching stroke is valid wherever a letter is, but doesn't count as that one letter, even with a vowel sign on it. A name's length counts code points.
+- Every Unicode space that the format allows counts as a space, and an allowed invisible character neither hides an end nor separates two spaces. A name with one that isn't allowed, other than the ordinary space, "has a character that names can't have".
 - A reserved name only blocks whole names that match it, and not longer ones that contain it.
 - Matching names contest each other even if they're from one world, or belong to one player. An invalid name contests nothing.
 - If a name is invalid, only its owner may take a valid spelling of it as an alternative. For anyone else it's set aside, even if nobody ends up with it. They're told that it "isn't available, because it or a name like it is in use or set aside", as they are of a name that's in use or held.

@@ -108,14 +108,14 @@ fn Format.fault(self, name: Str) -> Fault? {
   length = name.char_count()
   if length < @min_length { return :too_short }
   if length > @max_length { return :too_long }
-  if name.starts_with(" ") or name.ends_with(" ") or name.contains("  ") { return :bad_spacing }
+  if @has_bad_spacing(name) { return :bad_spacing }
 
   var follows_letter = false, has_letter_or_digit = false
   for character in name.chars {
     is_letter = is_visible_letter(character) or (follows_letter and is_accent(character))
     if is_letter or (@allows_digits and unicode.is_digit(character)) {
       if not is_stroke(character) and not is_accent(character) { has_letter_or_digit = true }
-    } else if not @punctuation.chars.any(allowed => allowed == character) {
+    } else if not @lists(character) {
       return :bad_character
     }
 
@@ -123,6 +123,26 @@ fn Format.fault(self, name: Str) -> Fault? {
   }
 
   if has_letter_or_digit { none } else { :no_letters }
+}
+
+fn Format.lists(self, character: Char) -> Bool {
+  @punctuation.chars.any(allowed => allowed == character)
+}
+
+// Any other space or invisible character that isn't listed is left to be called a bad character.
+fn Format.has_bad_spacing(self, name: Str) -> Bool {
+  var has_space = false, is_word_empty = true
+  for character in name.chars {
+    if character == ' ' or (character.is_space() and @lists(character)) {
+      if is_word_empty { return true }
+      has_space = true
+      is_word_empty = true
+    } else if not (is_invisible(character) and @lists(character)) {
+      is_word_empty = false
+    }
+  }
+
+  has_space and is_word_empty
 }
 
 // Unicode has a few letters that are blank, such as the Hangul filler.
