@@ -847,3 +847,47 @@ test "such a name can't be created, even if a joiner hides the space" with scena
       """
   })
 }
+
+test "a row of vowel signs applies, and joins no others" with scenarios {
+  names: List<Text> = [
+    "ம\u{bcb}கன்",
+    "म\u{94b}हन",
+    "മ\u{d4b}ഹന",
+    "ম\u{9cb}হন",
+    "ம\u{bc7}கன்",
+    "ம\u{bca}கன்",
+    "म\u{93e}\u{947}हन",
+    "മ\u{d4a}ഹന",
+    "ম\u{9cc}হন",
+    "ம\u{bc6}கன்",
+  ]
+  look_alikes: List<List<Text>> = [
+    ["\u{bcb}", "\u{bca}"],
+    ["\u{94b}", "\u{93e}\u{947}"],
+    ["\u{d4b}", "\u{d4a}"],
+    ["\u{9cb}", "\u{9cc}"],
+  ]
+  expect_losses(Merge { ..named(names, anns: 5), look_alikes }, [
+    (names[5], is_later, names[5] + "2"),
+    (names[6], is_later, names[6] + "2"),
+    (names[7], is_later, names[7] + "2"),
+    (names[8], is_later, names[8] + "2"),
+  ])
+}
+
+test "so does one that pairs a vowel sign with its own first half" with scenarios {
+  input = two_players("ಗ\u{cbf}ತಾ", "ಗ\u{cc0}ತಾ", [["\u{cbf}", "\u{cc0}"]])
+  with_tool(() => {
+    expect run_command("--player cho", input) == lost_on_days("ಗ\u{cc0}ತಾ")
+  })
+}
+
+// Another accent could come between the two that U+0C48 is made of.
+test "a row of signs that can't apply is refused, and named as it was typed" with scenarios {
+  with_tool(() => {
+    expect run_command("", input: two_players("Ann", "Bob", [["\u{c48}", "\u{c46}"]])) == refusal(
+      "the look-alike table's row of accents or vowel signs \"\u{c46}\", \"\u{c48}\" can't be applied "
+        + "everywhere: list each letter with those signs instead"
+    )
+  })
+}
