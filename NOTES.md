@@ -18,6 +18,7 @@
 12. An answer never changes when higher-numbered requests are added.
 13. An extension never shortens a hold, and never changes anyone's current name or free renames.
 14. Adding invisible characters or stretching strokes never gets past a taken or reserved name. Nor does a space at an end.
+15. An accepted row of accents or vowel signs is never ignored.
 
 ## Other rules
 - Characters and guilds share one pool of names, so a guild can lose its name to a character. A game with two pools can settle each in a run of its own.
@@ -29,6 +30,8 @@
 - A modern Korean syllable is one letter, and so is each loose consonant or vowel, as in "ㅋㅋ". But loose ones that spell a syllable, as "ㄱㅏ" does, count as that syllable, and so do their look-alikes. A row of loose ones also reaches inside syllables, so with `["ㅇ", "o"]`, 애 and 에 become runs, and can't be paired.
 - The invisible characters are those that Unicode calls default ignorable, and U+13441, U+13442 and U+16FE4. One is only valid in a name if the format's `punctuation` lists it.
 - A table is refused if it has an entry that's empty, or has only invisible characters and stretching strokes, or if it needs two different runs of letters to match, as `m` with both `rn` and `nn` does, or a letter to match a run that has that letter. The refusal names two entries of one row, as the studio typed them. The command escapes any control character or direction mark in them.
+- A row of signs (accents or vowel signs) applies whatever other signs the letter has, and so do the signs of a row that also lists letters. Thai's and Lao's AM count as signs. Greek's iota subscript counts as the letter iota, so a row can't pair it with a sign, and a sign that's typed after it may belong to either letter.
+- A row of signs is refused only for that, or if an entry has several parts and other rows don't already make it match. Then it's refused if Unicode would sort its signs differently among a letter's others, if it overlaps itself or another row so that a name could be read in two ways, or if one swap could set off a chain of others that shorten nothing, as with two signs in either order.
 - The limit of 64 letters also holds for a single row. It counts the letters of plain spellings, each with its accents, and its refusal names no entry. Letters that cling together, such as bare accents, also reach it once they're longer than 64 of the table's longest entry.
 - A valid name has letters of any script, with their accents, and the digits and punctuation that its format allows. It has at least one letter or digit, and no space at an end or beside another. A stretching stroke is valid wherever a letter is, but doesn't count as that one letter, even with a vowel sign on it. A name's length counts code points.
 - Every Unicode space that the format allows counts as a space, and an allowed invisible character neither hides an end nor separates two spaces. A name with one that isn't allowed, other than the ordinary space, "has a character that names can't have".

@@ -128,6 +128,10 @@ A letter may look like one run of other letters, as m does "rn", and those may l
 [["ख", "रव"], ["खा", "रवा"], ["खु", "रवु"], ["खां", "रवां"], ["ख्य", "रव्य"]]
 ```
 
+**A row with an accented letter needn't apply under a second accent or a vowel sign.** `["ơ", "o"]` matches "Sơn" with "Son", but not "Lợi" with "Lọi". That takes `["ợ", "ọ"]`.
+
+**A row of accents or vowel signs alone applies after any letter,** and joins no other signs. Tamil's `["ோ", "ொ"]` matches "மோகன்" with "மொகன்", and leaves "மேகன்" and "மெகன்" apart. If such a row can't be applied everywhere, the table is refused, and its entries are named. Telugu's `["ై", "ె"]` is one, since Unicode could sort another sign between the two parts of the first. List each letter with those signs instead, as in `["కై", "కె"]`.
+
 **For Turkish,** add the row `["i", "ı", "İ"]`. Without it, "Kılıç" doesn't match "KILIÇ", nor "İpek" "ipek". With it they do, and so do "sık" and "sik".
 
 **These still need rows:** small capitals ("ᴀᴅᴍɪɴ"), as in `["a", "ᴀ"]`, an extra dot on an i, as in `["i", "i\u0307"]`, and Greek capitals without their accent ("ΝΙΚΟΣ" for "Νίκος"), as in `["ι", "ί"]`.
@@ -191,10 +195,10 @@ Two more are proved in src/merge.stet and src/main.stet:
 - With `--player`, standard output has just that player's explanations, or with `--requests` just the answers that are marked as theirs. It has nothing if the input is refused. That each answer is marked with the right player, and that `main` adds nothing to what `run` prints, is only tested.
 
 These are only tested:
-- **What matches.** That neither too little nor too much does is compared with a model on drawn tables, and tried on every character up to U+1FFFF. Rows are tried beside each of those letters and digits, and drawn tables are compared with the same ones cut into pairs.
-- **What's valid.** Characters and spacing are compared with a model on short names. The words for those faults are checked on examples.
+- **What matches.** That neither too little nor too much does is compared with a model on drawn tables, and tried on every character up to U+1FFFF. Rows are tried beside each of those letters and digits, and drawn tables are compared with the same ones cut into pairs. Drawn rows of accents and vowel signs are tried between other signs, and compared with a model of their own.
+- **What's valid.** Characters and spacing are compared with a model on short names, with every Unicode space. The words for those faults are checked on examples.
 - **Temporary names.** That one is found, how it's spelled, and that it's like no name that anyone asked for.
-- **Refusals.** Which tables are refused, including for a plain spelling or the limit of 64 letters, that entries are named as they were typed, and that a refusal has the same words in any order of input. JSON that can't be read is the exception: its first mistake is named by its place in the file.
+- **Refusals.** Which tables are refused, including for a plain spelling, a row of signs or the limit of 64 letters, that entries are named as they were typed, and that a refusal has the same words in any order of input. JSON that can't be read is the exception: its first mistake is named by its place in the file.
 - **Answers to requests.** Drawn requests are compared with a model, for whether a rename, a create, a late return or a late extension is granted, the name that it gives, the free renames that each claimant starts with and spends, and every answer's words. Those also check that an answer is the same in any order of the list, and with or without higher numbers, and that `Registry.new` accepts what `settle` returned. Which requests refuse the whole run is checked on examples.
 - **The list of conflicts,** which is compared with a model.
 - **Privacy beyond the words.** `--player` prints the same when the others' worlds, ids, players, spellings and dates are changed without changing the ranking. An explanation is the same whether a missed alternative is in use, held or was invalid, apart from a temporary name's suffix. A loser can still tell that an alternative isn't available, and a suffix such as Storm4 hints at how many others lost that name.

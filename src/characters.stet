@@ -18,3 +18,7 @@ pub fn is_stroke(character: Char) -> Bool {
     or (character is '\u{fb50}'..='\u{feff}'
       and unicode.nfkd("{character}").starts_with("{stroke}"))
 }
+
+pub fn is_mark(character: Char) -> Bool {
+  unicode.category(character) is :nonspacing_mark | :spacing_mark | :enclosing_mark
+}

@@ -2,7 +2,8 @@
 // are equal.
 import graph
 import unicode
-import ./characters { is_invisible, never_counts }
+import ./characters { is_invisible, is_mark, never_counts }
+import ./signs { Signs, are_signs }
 
 // What a name is compared by. It's never shown to anyone.
 pub type Key = Text
@@ -11,6 +12,8 @@ pub type LookAlikes {
   // Swaps of one character for another. These come first, and reach under accents, so that a table
   // which pairs two letters also pairs their accented forms.
   characters: Swaps,
+  // The rows of accents and vowel signs, which apply after any letter.
+  signs: Signs,
   // The rest of the table: accented letters, and letters that look like several, as m does "rn".
   letters: Swaps,
 }
@@ -23,6 +26,7 @@ pub type TableProblem =
   | empty_entry
   | unlisted_plain_spelling(entry: Text, plain: Text)
   | tangled(first: Text, second: Text)
+  | unusable_signs(entries: List<Text>)
   | spelled_too_long
 
 TableProblem is Shown {
@@ -35,6 +39,11 @@ TableProblem is Shown {
       :tangled(first, second) =>
         "the look-alike table can't match \"{first}\" with \"{second}\": each row needs a single "
           + "letter, which may look like only one run of other letters"
+      :unusable_signs(entries) => {
+        listed = entries.map(entry => "\"{entry}\"").join(", ")
+        "the look-alike table's row of accents or vowel signs {listed} can't be applied everywhere: "
+          + "list each letter with those signs instead"
+      }
       :spelled_too_long =>
         "the look-alike table's rows, applied to one another, spell one letter out as more than "
           + "{max_spelled_letters} letters"
@@ -51,16 +60,37 @@ pub fn LookAlikes.new(rows: [List<Text>]) -> LookAlikes {
   check_plain_spellings(ordered)
 
   // Rows are joined before their characters are picked out, since what they share may be longer.
-  characters = Swaps.of_characters(joined(folded).map(row => characters_of(row)))
-  letters = Swaps.new(ordered.map(row => row.map(typed => {
-    Entry { typed, spelling: characters.swap_characters(fold(typed)) }
-  })))
+  groups = joined(folded)
+  characters = Swaps.of_characters(groups.map(row => characters_of(row)))
+  sign_rows = groups.map(row => row.filter(entry => are_signs(entry))).filter(row => row.size > 1)
+  signs = Signs.new(sign_rows, entry => characters.swap_characters(entry))
+  entries = ordered.map(row => row.map(typed => {
+    Entry { typed, spelling: spelling(typed, characters, signs) }
+  }))
 
-  LookAlikes { characters, letters }
+  for row in entries { check_signs_match(row) }
+  LookAlikes { characters, signs, letters: Swaps.new(entries) }
 }
 
 pub fn LookAlikes.key(self, name: Str) -> Key {
-  @letters.swap_letters(@characters.swap_characters(fold(without_stroked_ends(name))))
+  @letters.swap_letters(spelling(without_stroked_ends(name), @characters, @signs))
+}
+
+// Applies all of the table but its swaps of whole letters.
+fn spelling(text: Str, characters: Swaps, signs: Signs) -> Text {
+  signs.apply(characters.swap_characters(signs.in_order(fold(text))))
+}
+
+// Greek's iota subscript is typed as an accent, but folds to the letter iota.
+const iota_subscript = "\u{345}"
+
+// The swaps of whole letters would match these entries only when they're bare, and not in a name.
+fn check_signs_match(row: [Entry]) {
+  own = row.filter(entry => are_signs(fold(entry.typed.replace(iota_subscript, ""))))
+  if own.all(entry => fold(entry.typed) == fold(own[0].typed)) { return }
+  if own.any(entry => entry.spelling != own[0].spelling or entry.typed.contains(iota_subscript)) {
+    fail TableProblem.unusable_signs(own.map(entry => entry.typed))
+  }
 }
 
 // A stroke is valid beside a space, so "Admin ـ" would otherwise be "Admin" with a space at its
@@ -151,10 +181,6 @@ fn letters_in(text: Str) -> List<Str> {
   letters
 }
 
-fn is_mark(character: Char) -> Bool {
-  unicode.category(character) is :nonspacing_mark | :spacing_mark | :enclosing_mark
-}
-
 // Maps a letter, with its accents, to the letters that stand for it. No replacement has a letter
 // that is itself replaced, so one pass is enough.
 //
@@ -162,7 +188,7 @@ fn is_mark(character: Char) -> Bool {
 // "vvv" has to match both "wv" and "vw".
 type Swaps { by_letter: Map<Text, Text> }
 
-// `spelling` is what's left of an entry once it's folded and its characters are swapped.
+// `spelling` is what's left of an entry once it's folded and its characters and signs are swapped.
 type Entry { typed: Text, spelling: Text }
 
 // The first character of each row stands for the rest. No two rows may share one.

@@ -543,7 +543,8 @@ test "a refusal names entries of the table, and the same ones in any order" (
 
   _ = LookAlikes.new(rows) catch problem {
     named: List<Text> = match problem {
-      :empty_entry | :spelled_too_long => panic("these entries can't cause that")
+      :empty_entry | :unusable_signs(_) | :spelled_too_long =>
+        panic("these entries can't cause that")
       :unlisted_plain_spelling(entry, _) => [entry]
       :tangled(first, second) => [first, second]
     }

@@ -1,7 +1,7 @@
 // Rows of accents and vowel signs, tried through the whole look-alike table.
 import random
 import unicode
-import ./helpers { all_characters }
+import ./helpers { all_characters, is_padding }
 import ./look_alikes { LookAlikes }
 
 const aa = "\u{93e}"
@@ -103,6 +103,30 @@ test "each sign that has parts can be paired with one of them, or is refused" {
   expect accepted > 60
 }
 
+test "any sign can be paired with an accent, but for the one that folds to a letter" {
+  var refused = ""
+  for sign in all_characters().filter(one => is_sign(one) and not is_padding(one)) {
+    row: List<Text> = ["{sign}", cedilla]
+    if unicode.nfkd(row[0]).char_count() > 1 { continue }
+
+    look_alikes = LookAlikes.new([row]) catch _ {
+      refused.push_char(sign)
+      continue
+    }
+
+    expect name_that_stops(look_alikes, row, ["k", "ệ"], ["", nukta, below, acute]) is none
+  }
+
+  expect refused == "\u{345}"
+  expect LookAlikes.new([["\u{345}", "\u{345}"]]).key("ᾳ") == "αι"
+}
+
+test "a long run of signs is swapped in one pass, or its row is refused" {
+  look_alikes = LookAlikes.new([["\u{cbf}", "\u{cc0}"]])
+  expect look_alikes.key("ಗ\u{cbf}" + "\u{cd5}".repeat(200_000)) == look_alikes.key("ಗ\u{cbf}")
+  expect LookAlikes.new([[aa + dot, dot + aa]]) fails :unusable_signs(_)
+}
+
 // A table is drawn from a few neighboring signs, so that its rows meet.
 fn drawn_table(edit rng: random.Rng) -> (List<Text>, List<List<Text>>) {
   first = rng.below(single_signs.size - 3)
@@ -183,4 +207,10 @@ test "a row with an accented letter needn't apply under a second accent or a vow
   expect look_alikes.key("Sơn") == look_alikes.key("Son")
   expect look_alikes.key("Lợi") != look_alikes.key("Lọi")
   expect look_alikes.key("ज{nukta}{o}या") != look_alikes.key("ज{o}या")
+}
+
+test "a letter can be listed with its signs instead" {
+  look_alikes = LookAlikes.new([["ơ", "o"], ["ợ", "ọ"], ["క\u{c48}", "క\u{c46}"]])
+  expect look_alikes.key("Lợi") == look_alikes.key("Lọi")
+  expect look_alikes.key("క\u{c48}క") == look_alikes.key("క\u{c46}క")
 }
