@@ -891,3 +891,49 @@ test "a row of signs that can't apply is refused, and named as it was typed" wit
     )
   })
 }
+
+// The tests below are of the words for JSON that can't be read.
+
+// The second claimant's name starts at line 3, column 57.
+fn with_second_name(name: [u8]) -> List<u8> {
+  concat([
+    `{"date": "2027-01-08", "claimants": [`,
+    "\n",
+    `{"world": "north", "id": "1", "player": "ann", "name": "Ann", "created": "2020-01-01"},`,
+    "\n",
+    `{"world": "south", "id": "2", "player": "ben", "name": "`,
+    name,
+    `", "created": "2020-01-02"}`,
+    "\n]}\n",
+  ])
+}
+
+fn run_with_requests(list: [u8]) -> CommandResult {
+  var result = CommandResult {}
+  scenarios.run(main, autostart: false, files: [("requests.json", list)], () => {
+    result = run_command("--requests requests.json", input: merge_json(storms))
+  })
+
+  result
+}
+
+const half_pair = "has half of a surrogate pair"
+const bad_byte = "must be JSON in UTF-8, but has a bad byte"
+const latin_1_zoe: [u8] = ['Z', 'o', 0xeb]
+
+test "a badly encoded name is refused with its place" with scenarios {
+  with_tool(() => {
+    expect run_command("", input: with_second_name(`Hero\ud83d`))
+      == refusal("bad input: {half_pair} at line 3, column 61")
+    expect run_command("", input: with_second_name(latin_1_zoe))
+      == refusal("bad input: {bad_byte} at line 3, column 59")
+  })
+}
+
+test "so is one in a request" with scenarios {
+  start = "[" + event(1, "2027-02-01", "rename", "north 1", `"name": "`).trim_suffix("}")
+  expect run_with_requests(concat([start, `Hero\ud83d"}]`]))
+    == refusal("bad requests: {half_pair} at line 2, column 44")
+  expect run_with_requests(concat([start, latin_1_zoe, `"}]`]))
+    == refusal("bad requests: {bad_byte} at line 2, column 42")
+}
