@@ -937,3 +937,56 @@ test "so is one in a request" with scenarios {
   expect run_with_requests(concat([start, latin_1_zoe, `"}]`]))
     == refusal("bad requests: {bad_byte} at line 2, column 42")
 }
+
+// Some of the sound pieces only look like half of a pair.
+table Encoded | text: Str      | problem: Str {
+  letter      | "a"            | ""
+  accented    | "é"            | ""
+  emoji       | "😀"           | ""
+  escape      | `\u00e9`       | ""
+  pair        | `\uD83D\ude00` | ""
+  quote       | `\"`           | ""
+  backslash   | `\\`           | ""
+  no_escape   | `\\ud83d`      | ""
+  first_half  | `\ud83dx`      | half_pair
+  second_half | `\uDE00`       | half_pair
+  wrong_half  | `\ud83d\u00e9` | half_pair
+  latin_1     | "%EB"          | bad_byte
+  raw_half    | "%ED%A0%BD"    | bad_byte
+  cut_emoji   | "%F0%9F%98"    | bad_byte
+}
+
+fn bytes_of(pieces: [Encoded]) -> List<u8> {
+  pieces.map(piece => piece.text).join("").bytes.percent_decode() else panic("those are escapes")
+}
+
+test "the first badly encoded place is given just as a syntax error there would be" (
+  name: List<Encoded>,
+  has_windows_lines: Bool,
+) with scenarios {
+  at = name.find_where(piece => piece.problem != "") else return
+  line_end = if has_windows_lines { "\r\n" } else { "\n" }
+  with_syntax_error = with_second_name(concat([bytes_of(name[..at]), "\t"]))
+  with_tool(() => {
+    place = run_command("", with_syntax_error).stderr.cut_text("a syntax error at ").1 else ""
+    expect run_command("", with_second_name(bytes_of(name)).replace("\n", line_end))
+      == refusal("bad input: {name[at].problem} at {place.trim()}")
+  })
+}
+
+test "that holds for any text in the file, and on its first line" with scenarios {
+  start = each("", "\u{feff}")
+  with_tool(() => {
+    expect run_command("", input: start + `{"d\ud83d": 1}`)
+      == refusal("bad input: {half_pair} at line 1, column 4")
+    expect run_command("", input: concat([start, `{"date": `, latin_1_zoe]))
+      == refusal("bad input: {bad_byte} at line 1, column 12")
+  })
+}
+
+test "an earlier mistake is still named before half of a pair" with scenarios {
+  with_tool(() => {
+    expect run_command("", input: with_second_name(`\ud83d`).replace(`"ann"`, `""`))
+      == refusal(`bad input: "claimants[0].player": can't be empty`)
+  })
+}
