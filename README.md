@@ -82,7 +82,7 @@ The claims come with the files, so your first `stet prove` takes a minute or so 
 6. **Compensation.** Every loser gets credits, a free rename and an explanation.
 
 ## Input
-[examples/two-worlds.json](examples/two-worlds.json) is a whole merge. Unknown fields are refused.
+[examples/two-worlds.json](examples/two-worlds.json) is a whole merge. Unknown fields are refused. So is text that isn't UTF-8, or has half of a surrogate pair, and the command gives the first such place, as in `line 3, column 14`. The same goes for requests.
 
 | Field | What it holds |
 |-|-|

@@ -6,6 +6,7 @@ import cli
 import io
 import json
 import system
+import ./bad_json
 import ./merge { Merge, Settlement }
 import ./registry { Registry, Report }
 import ./requests { Request }
@@ -58,12 +59,16 @@ fn read_merge(file: cli.File?) -> Merge {
   input = io.reader_or_stdin(file?.path()).read_all() catch e { fail Failure.read_failed("{e}") }
 
   // Unknown fields are refused, since a misspelled "alternatives" would cost a player their name.
-  json.decode_strict<Merge>(input) catch e { fail Failure.refused("bad input: {e}") }
+  json.decode_strict<Merge>(input) catch e {
+    fail Failure.refused("bad input: {bad_json.describe(e, input)}")
+  }
 }
 
 fn read_requests(file: cli.File) -> List<Request> {
   input = io.read(file.path()) catch e { fail Failure.read_failed("{e}") }
-  json.decode_strict<List<Request>>(input) catch e { fail Failure.refused("bad requests: {e}") }
+  json.decode_strict<List<Request>>(input) catch e {
+    fail Failure.refused("bad requests: {bad_json.describe(e, input)}")
+  }
 }
 
 fn answer_requests(merged: Merge, requests: [Request]) -> Report {
