@@ -990,3 +990,13 @@ test "an earlier mistake is still named before half of a pair" with scenarios {
       == refusal(`bad input: "claimants[0].player": can't be empty`)
   })
 }
+
+test "a request's wrong field is named" with scenarios {
+  rename = event(1, "2027-02-01", "rename", "north 1", `"name": "Zed", "payed": true`)
+  expect run_requests(storms, [rename])
+    == refusal(`bad requests: "[0]": line 2: the field "payed" at column 46 isn't allowed here`)
+
+  back = event(1, "2027-02-01", "return", "north 1", `"until": "2027-12-31"`)
+  expect run_requests(storms, [back])
+    == refusal(`bad requests: "[0]": line 2: the field "until" at column 31 isn't allowed here`)
+}
