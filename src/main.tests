@@ -1000,3 +1000,63 @@ test "a request's wrong field is named" with scenarios {
   expect run_requests(storms, [back])
     == refusal(`bad requests: "[0]": line 2: the field "until" at column 31 isn't allowed here`)
 }
+
+// Each field is given as it's written in JSON, and then as it should be shown.
+const odd_fields: List<(Text, Text)> = [
+  ("payed", "payed"),
+  ("nam", "nam"),
+  ("old name", "old name"),
+  ("a.b[0]", "a.b[0]"),
+  ("名前", "名前"),
+  (`\u540d\u524d`, "名前"),
+  (`a\u001b[2J\nb`, `a\x1b[2J\x0ab`),
+  ("a\u{202e}b", `a\xe2\x80\xaeb`),
+  ("long".repeat(100), "long".repeat(20)),
+]
+
+fn expect_named(result: CommandResult, place: Str, field: Str) {
+  expect result.exit_code == 1 and result.stdout == ""
+  expect result.stderr.contains(place) and result.stderr.contains(field)
+  expect not result.stderr.contains("the name at")
+  expect not result.stderr.trim_suffix("\n").chars.any(one => one.is_unsafe_to_print())
+}
+
+const sound_requests: List<Text> = [
+  event(2, "2027-02-01", "return", "east 1"),
+  event(2, "2027-02-01", "rename", "north 1", `"name": "Rain", "paid": true`),
+  event(2, "2027-02-01", "create", "north 2", `"name": "Rain", "player": "eve"`),
+  extension(2, "2027-02-01", "east 1", "2027-12-31"),
+]
+
+// A request's own fields are then repeated, and the rest are unknown or another action's.
+test "any field that a request can't have is named safely, with its request" with scenarios {
+  sound = each(sound_requests)
+  known: List<Text> = ["number", "date", "action", "world", "id", "name", "paid", "player", "until"]
+  for (written, shown) in odd_fields + known.map(field => (field, field)) {
+    value = json.parse(sound).root().get(written).map(node => node.json()) else "1"
+    member = "\"{written}\": {value}"
+    for bad in [sound.replace("\{", "\{{member}, "), sound.replace("}", ", {member}}")] {
+      expect_named(
+        run_requests(storms, [event(1, "2027-02-01", "return", "west 1"), bad]),
+        `"[1]`,
+        shown,
+      )
+    }
+  }
+}
+
+test "so is an unknown field anywhere in a merge" with scenarios {
+  (written, shown) = each(odd_fields)
+  input =
+    merge_json([anns_bob], `"policy": {"formats": {"guild": {"min_length": 2, "max_length": 9}}}, `)
+  with_tool(() => {
+    for (next, place) in [
+      ("date", "line 1"),
+      ("world", "claimants[0]"),
+      ("min_length", "policy.formats.guild"),
+    ] {
+      bad = input.replace("\"{next}\"", "\"{written}\": 1, \"{next}\"")
+      expect_named(run_command("", input: bad), place, shown)
+    }
+  })
+}
