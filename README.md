@@ -82,7 +82,7 @@ The claims come with the files, so your first `stet prove` takes a minute or so 
 6. **Compensation.** Every loser gets credits, a free rename and an explanation.
 
 ## Input
-[examples/two-worlds.json](examples/two-worlds.json) is a whole merge. Unknown fields are refused. So is text that isn't UTF-8, or has half of a surrogate pair, and the command gives the first such place, as in `line 3, column 14`. The same goes for requests.
+[examples/two-worlds.json](examples/two-worlds.json) is a whole merge. An unknown field is refused, and the command names it. Text that isn't UTF-8, or has half of a surrogate pair, is refused too, and the command gives the first such place, as in `line 3, column 14`. The same goes for requests.
 
 | Field | What it holds |
 |-|-|
@@ -166,7 +166,7 @@ A hold may be extended any number of times, until a return or a granted rename e
 
 The output has `answers`, each with `number`, `granted` and `message`, and `names`, in the order of the outcomes and then of creation. Each of those has `claimant`, `player`, `name`, `temporary`, `free_renames`, and `held` if a hold lasts on the last request's date. With `--player`, it's only that player's answers, as in `Request 3: "Gale" is now yours.`
 
-The whole run is refused for a field that's unknown, missing or another action's. It's also refused, naming the lowest such number, for a repeated number, a date before the merge or before a lower number's date, an unknown claimant, or a `create` of one that exists.
+The whole run is refused for a field that's unknown, missing or another action's. The message names the field, and gives the request's position in the list, from 0. It's also refused, naming the lowest such number, for a repeated number, a date before the merge or before a lower number's date, an unknown claimant, or a `create` of one that exists.
 
 ## What's proved, and what's tested
 A name is *allowed* if it's valid and matches no reserved name. The proofs take the code's word for which names match, which characters and spacing are valid, and which tables can be used: those are only tested. They also cover only calls that finish, so they don't rule out a panic, or running out of time or memory.

@@ -1,19 +1,33 @@
 // Words a mistake in the studio's JSON so that they can find it. The JSON library's own message
-// leaves out the place of some.
+// is made for a log, and leaves out some places and the names of some fields.
 import json
 import scan
 
 const half_pair = "has half of a surrogate pair"
 const not_utf8 = "must be JSON in UTF-8"
+const unnamed_field = "the name at column"
 
-// `error` is what came of reading `input`.
+// `error` is what came of reading `input`. The result may have control characters from that.
 pub fn describe(error: json.Error, input: [u8]) -> Text {
   reason = "{error.reason}"
   if (reason == half_pair or reason == not_utf8) and bad_encoding(input) is some(words) {
     return words
   }
 
-  "{error}"
+  if reason.contains(unnamed_field) {
+    return "{error}".replace(unnamed_field, "the field \"{unknown_field(error)}\" at column")
+  }
+
+  // A star stands for a field that's been left out of the path.
+  if error.logged_path().contains("*") { error.public_message() } else { "{error}" }
+}
+
+// The whole path ends with the field as it was written. A long one is cut short, perhaps inside an
+// escape.
+fn unknown_field(error: json.Error) -> Text {
+  parent = error.logged_path()
+  written = if parent.is_empty() { error.path[..] } else { error.path.trim_prefix("{parent}.") }
+  json.unquote("\"{written}\"") else written
 }
 
 // Describes the first place of either kind, whichever kind the library noticed.
