@@ -2,7 +2,7 @@
 import unicode
 
 // Arabic's stretching stroke, which only makes a word wider.
-const stroke: Char = '\u{640}'
+pub const stroke = "\u{640}"
 
 // Unicode's own list leaves out two blank hieroglyphs and the Khitan filler.
 pub fn is_invisible(character: Char) -> Bool {
@@ -10,13 +10,12 @@ pub fn is_invisible(character: Char) -> Bool {
 }
 
 // A name reads the same with these as without them.
-pub fn never_counts(character: Char) -> Bool { character == stroke or is_invisible(character) }
+pub fn never_counts(character: Char) -> Bool { character == '\u{640}' or is_invisible(character) }
 
 // Unicode calls a stroke a letter, and also some forms of a vowel sign that are drawn on one.
 pub fn is_stroke(character: Char) -> Bool {
-  character == stroke
-    or (character is '\u{fb50}'..='\u{feff}'
-      and unicode.nfkd("{character}").starts_with("{stroke}"))
+  character == '\u{640}'
+    or (character is '\u{fb50}'..='\u{feff}' and unicode.nfkd("{character}").starts_with(stroke))
 }
 
 pub fn is_mark(character: Char) -> Bool {

@@ -2,7 +2,7 @@
 // are equal.
 import graph
 import unicode
-import ./characters { is_invisible, is_mark, never_counts }
+import ./characters { is_invisible, is_mark, never_counts, stroke }
 import ./signs { Signs, are_signs }
 
 // What a name is compared by. It's never shown to anyone.
@@ -150,7 +150,7 @@ fn fold(text: Str) -> Text {
 
   // A vowel sign that's drawn on a stroke has only now been parted from it.
   decomposed = unicode.nfkd(counted)
-  if decomposed.chars.any(never_counts) { return fold(decomposed) }
+  if decomposed.contains(stroke) { return fold(decomposed) }
   unicode.nfkd(unicode.fold_full(decomposed))
 }
 

@@ -50,7 +50,7 @@ pub fn Signs.new(rows: [List<Text>], swap_characters: fn(Str) -> Text) -> Signs 
 
 // Sorts folded text as Unicode would, if signs that look alike had one layer.
 pub fn Signs.in_order(self, take text: Text) -> Text {
-  if @moved.is_empty() { return text }
+  if @moved.is_empty() or not text.chars.any(character => @moved.has(character)) { return text }
 
   var ordered = ""
   for run in text.char_list().chunks_by(character => @layer(character) == 0) {
@@ -62,9 +62,10 @@ pub fn Signs.in_order(self, take text: Text) -> Text {
 
 // Takes text that's in order, and whose characters have been swapped.
 pub fn Signs.apply(self, take text: Text) -> Text {
-  if @spelled.is_empty() and @swaps.is_empty() { return text }
+  spelled = if @spelled.is_empty() { text } else { @spelled_out(text) }
+  if not @swaps.any(swap => spelled.contains(swap.from)) { return spelled }
 
-  var swapped = "", waiting = @spelled_out(text).char_list().reversed()
+  var swapped = "", waiting = spelled.char_list().reversed()
   while waiting.pop() is some(character) {
     swapped.push_char(character)
     if @swaps.first_where(swap => swapped.ends_with(swap.from)) is some(swap) {
