@@ -69,7 +69,7 @@ fn main() {
 }
 ```
 
-Numbers have to rise. Where the command would refuse the whole run, `answer` fails with a `BadRequest` and changes nothing, so you can carry on. A registry lives in memory: to get it back after a restart, make a new one from the saved settlement, and give `answer_all` the requests that were answered.
+Numbers have to rise. Where the command would refuse the whole run, `answer` fails with a `BadRequest` and changes nothing, so you can carry on. A registry lives in memory: to get it back after a restart, make a new one from the saved settlement, and give `answer_all` the requests that were answered. `Registry.new` refuses a settlement whose names break today's rules, even if an earlier version of the library made it.
 
 The claims come with the files, so your first `stet prove` takes a minute or so longer.
 
