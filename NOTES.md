@@ -1,7 +1,7 @@
 # Notes
 
 ## Open questions about the spec
-- **May a stretching stroke stand beyond a space at the end of a name, as in "Admin ـ"?** The ticket says that a stroke stays valid, but also that neither a stroke nor a space at an end gets past a name. So such a name is valid, and that space doesn't count in matching: it matches "Admin". Between words, as in "Red ـ Fox", the spaces still count, as they do in "Red - Fox".
+- **May a stretching stroke stand beyond a space at the end of a name, as in "Admin ـ"?** The ticket says that a stroke stays valid, but also that neither a stroke nor a space at an end gets past a name. So such a name is valid, and that space doesn't count in matching: it matches "Admin". A table's entry is read in the same way. Between words, as in "Red ـ Fox", the spaces still count, as they do in "Red - Fox".
 
 ## Rules that must always hold
 1. Nobody ends up with a name that matches mine, or looks like it.

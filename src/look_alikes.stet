@@ -73,7 +73,7 @@ pub fn LookAlikes.new(rows: [List<Text>]) -> LookAlikes {
 }
 
 pub fn LookAlikes.key(self, name: Str) -> Key {
-  @letters.swap_letters(spelling(without_stroked_ends(name), @characters, @signs))
+  @letters.swap_letters(spelling(name, @characters, @signs))
 }
 
 // Applies all of the table but its swaps of whole letters.
@@ -91,16 +91,6 @@ fn check_signs_match(row: [Entry]) {
   if own.any(entry => entry.spelling != own[0].spelling or entry.typed.contains(iota_subscript)) {
     fail TableProblem.unusable_signs(own.map(entry => entry.typed))
   }
-}
-
-// A stroke is valid beside a space, so "Admin ـ" would otherwise be "Admin" with a space at its
-// end. A name that has a space at an end already is left as it is, to be refused for that.
-fn without_stroked_ends(name: Str) -> Str {
-  if name.is_ascii() { return name }
-
-  visible = unicode.trim_where(name, is_invisible)
-  if unicode.trim(visible) != visible { return name }
-  unicode.trim_where(visible, character => never_counts(character) or character.is_space())
 }
 
 // Sorts the entries, and then the rows, by their plain spellings. How they were typed only breaks a
@@ -144,7 +134,7 @@ fn fold(text: Str) -> Text {
   if text.is_ascii() { return text.lower_ascii() }
 
   var counted = ""
-  for character in text.chars {
+  for character in without_stroked_ends(text).chars {
     if not never_counts(character) { counted.push_char(character) }
   }
 
@@ -152,6 +142,14 @@ fn fold(text: Str) -> Text {
   decomposed = unicode.nfkd(counted)
   if decomposed.contains(stroke) { return fold(decomposed) }
   unicode.nfkd(unicode.fold_full(decomposed))
+}
+
+// A stroke is valid beside a space, so "Admin ـ" would otherwise be "Admin" with a space at its
+// end. A name that has a space at an end already is left as it is, to be refused for that.
+fn without_stroked_ends(text: Str) -> Str {
+  visible = unicode.trim_where(text, is_invisible)
+  if unicode.trim(visible) != visible { return text }
+  unicode.trim_where(visible, character => never_counts(character) or character.is_space())
 }
 
 // Splits folded text into letters, each with its accents. A Korean syllable is one letter.

@@ -138,6 +138,10 @@ test "a table of any text is refused, or each of its rows matches" (rows: List<L
   }
 }
 
+test "an entry that ends in a space and a stroke is read as such a name is" {
+  expect matches([["a", "ح \u{640}"]], "a", "ح \u{640}")
+}
+
 // The tests below check that `key` doesn't match too much, which would cost players their names.
 
 test "with no table, ASCII names match only if they differ just in case" (
