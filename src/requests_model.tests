@@ -1,6 +1,6 @@
-// Compares the registry with a slow model, written from the tickets' words. The model starts from
-// the same settlement, but keeps every name that was ever given up, and searches everyone each
-// time.
+// Compares the registry with a slow model of the rules in README.md's "After the merge". The model
+// starts from the same settlement, but keeps every name that was ever given up, and searches
+// everyone each time.
 import format { Flat }
 import random
 import ./claimants { Claimant, Identity }
@@ -122,7 +122,8 @@ fn Model.decide(edit self, at: Int, asker: Identity, action: Action) -> (Bool, T
         return (false, "That date wouldn't extend your hold.")
       }
 
-      // This refusal comes from rules 9 to 11 in NOTES.md, and not from the ticket.
+      // A held name has to be there for the return, so one that has gone to another isn't held
+      // again.
       verdict = @judge(asker, hold.name)
       expect verdict.0 or not @lasts(hold)
       if not verdict.0 { return verdict }
