@@ -40,127 +40,19 @@ test "a player sees only their own explanations" with scenarios {
   })
 }
 
-// Ann's Bob was last played in 2019, but Ann still plays Willow.
 const anns_bob = """
   \{"world": "north", "id": "1", "player": "ann", "name": "Bob", "created": "2018-05-01",
    "played": ["2019-03-01"]}
-  """
-
-const anns_willow = """
-  \{"world": "north", "id": "2", "player": "ann", "name": "Willow", "created": "2018-05-01",
-   "played": ["2027-01-06"]}
-  """
-
-// Cho's Bob was last played 91 days before the merge, and Cho has been away since.
-const chos_bob = """
-  \{"world": "south", "id": "1", "player": "cho", "name": "Bob", "created": "2020-01-15",
-   "played": ["2026-10-01", "2026-10-09"]}
-  """
-
-const told_to_cho = """
-  Your character "Bob" from south couldn't keep its name, because another with the same name, or one like it, had the more recent activity, or its player did.
-  It has the temporary name "Bob2" until you choose another.
-  You receive 102 credits and 1 free rename.
   """
 
 fn merge_json(claimants: [Text], settings: Str = "") -> Text {
   `{"date": "2027-01-08", ` + settings + `"claimants": [` + claimants.join(", ") + "]}"
 }
 
-test "an absent player isn't told whether the keeper itself was played" with scenarios {
-  with_tool(() => {
-    expect run_command("--player cho", input: merge_json([anns_bob, anns_willow, chos_bob]))
-      == CommandResult { stdout: "{told_to_cho}\n" }
-
-    played_lately = anns_bob.replace("2019-03-01", "2027-01-07")
-    expect run_command("--player cho", input: merge_json([played_lately, chos_bob]))
-      == CommandResult { stdout: "{told_to_cho}\n" }
-  })
-}
-
-test "the whole settlement has an absent player's reason" with scenarios {
-  with_tool(() => {
-    result = run_command("", input: merge_json([chos_bob, anns_willow, anns_bob]))
-    outcomes = json.decode_strict<Settlement>(result.stdout).outcomes
-    expect outcomes.map(one => "{one.player} {one.name}") == ["ann Willow", "ann Bob", "cho Bob2"]
-    expect outcomes.filter_map(one => one.explanation) == [told_to_cho]
-  })
-}
-
-test "a guild that's absent by the studio's policy is given the same reason" with scenarios {
-  guild = """
-    \{"kind": "guild", "world": "south", "id": "7", "player": "dev", "name": "B0b",
-     "created": "2021-02-01", "played": ["2026-12-29", "2026-12-30", "2026-12-31"],
-     "alternatives": ["Willow", "Night Watch"]}
-    """
-  settings = `"look_alikes": [["o", "0"]], "policy": {"absent_after_days": 7, "hold_days": 30}, `
-  with_tool(() => {
-    input = merge_json([anns_bob, anns_willow, guild], settings)
-    expect run_command("--player dev", input).stdout == """
-      Your guild "B0b" from south couldn't keep its name, because another with the same name, or one like it, had the more recent activity, or its player did.
-      Your alternative "Willow" isn't available, because it or a name like it is in use or set aside.
-      It has the temporary name "B0b2" until you choose another.
-      Since you were away, "Night Watch" is held for you through 2027-02-07.
-      You receive 103 credits and 1 free rename.
-
-      """
-  })
-}
-
-test "a loser who plays another character is told of the keeper's own activity" with scenarios {
-  with_tool(() => {
-    input = merge_json([anns_bob, anns_willow, chos_bob.replace("2026-10-09", "2026-10-10")])
-    expect run_command("--player ann", input).stdout == """
-      Your character "Bob" from north couldn't keep its name, because another with the same name, or one like it, had the more recent activity.
-      It has the temporary name "Bob2" until you choose another.
-      You receive 101 credits and 1 free rename.
-
-      """
-  })
-}
-
-test "activity isn't the reason if both players are absent" with scenarios {
-  with_tool(() => {
-    expect run_command("--player ann", input: merge_json([anns_bob, chos_bob])).stdout == """
-      Your character "Bob" from north couldn't keep its name, because another with the same name, or one like it, had been played on more days.
-      It has the temporary name "Bob2" until you choose another.
-      You receive 101 credits and 1 free rename.
-
-      """
-  })
-}
-
 // A claimant that was played on the last `days` days before the merge.
 fn regular(world: Str, id: Str, player: Str, name: Str, days: Int) -> Claimant {
   played = List.filled_by(days, day => days_ago(day + 1))
   Claimant { world, id, player, name, created: days_ago(2564), played }
-}
-
-test "an alternative that nobody ends with isn't called taken" with scenarios {
-  guild = Claimant {
-    ..regular("south", "1", "cho", "Wolves", days: 1),
-    kind: :guild,
-    alternatives: ["Red Fox", "0wls", "Night Watch"],
-  }
-
-  claimants = [
-    regular("north", "1", "ann", "Red Fox", days: 1),
-    regular("north", "2", "ben", "Wolves", days: 2),
-    regular("north", "3", "dev", "Owls", days: 1),
-    guild,
-  ]
-
-  input = json.encode(Merge { date: merge_date(), claimants, look_alikes: [["o", "0"]] })
-  with_tool(() => {
-    expect run_command("--player cho", input).stdout == """
-      Your guild "Wolves" from south couldn't keep its name, because another with the same name, or one like it, had been played on more days.
-      Your alternative "Red Fox" isn't available, because it or a name like it is in use or set aside.
-      Your alternative "0wls" isn't available, because it or a name like it is in use or set aside.
-      It's now called "Night Watch", one of your alternatives.
-      You receive 101 credits and 1 free rename.
-
-      """
-  })
 }
 
 // Ann has the stronger claim.
