@@ -6,7 +6,6 @@ import ./merge { Policy }
 import ./rulebook { Format, Formats, Kind }
 
 const example: Str = embed "../examples/two-worlds.json"
-const example_requests: Str = embed "../examples/requests.json"
 
 fn with_tool(scene: fn()) {
   scenarios.run(main, autostart: false, files: [("merge.json", example)], scene)
@@ -304,329 +303,6 @@ fn run_requests(
   })
 
   result
-}
-
-// Puts each answer, and each name, on a line.
-fn summary(result: CommandResult) -> Text {
-  report = json.decode_strict<Report>(result.stdout)
-  answers = report.answers.map(answer => "{answer.number} {answer.granted} {answer.message}")
-  names = report.names.map(entry => {
-    who = "{entry.claimant.kind.name} {entry.claimant.world} {entry.claimant.id} {entry.player}"
-    held = entry.held.map(hold => " {hold.name} {hold.until}") else ""
-    "{who} {entry.name} {entry.temporary} {entry.free_renames}{held}"
-  })
-
-  (answers + names).join("\n")
-}
-
-test "requests are answered by number, and followed by everyone's names" with scenarios {
-  events: List<Text> = [
-    event(30, "2027-07-07", "return", "east 1"),
-    event(10, "2027-01-09", "rename", "south 1", `"name": "Ga1e"`),
-    event(20, "2027-01-09", "rename", "south 1", `"name": "Thunder"`),
-    event(
-      25,
-      "2027-02-01",
-      "create",
-      "north 2",
-      `"name": "Night Watch", "kind": "guild", "player": "eve"`,
-    ),
-  ]
-  expect summary(run_requests(storms, events)) == """
-    10 false "Ga1e" isn't available, because it or a name like it is in use or set aside.
-    20 true "Thunder" is now yours.
-    25 true "Night Watch" is now yours.
-    30 true "Gale" is now yours.
-    character north 1 ann Storm false 0
-    character south 1 ben Thunder false 0
-    character east 1 cho Gale false 1
-    character west 1 dev Storm4 true 1 Tempest 2027-07-07
-    guild north 2 eve Night Watch false 0
-    """
-}
-
-test "a player sees only their own answers" with scenarios {
-  events: List<Text> = [
-    event(1, "2027-01-08", "rename", "south 1", `"name": "X"`),
-    event(2, "2027-01-08", "rename", "south 1", `"name": "Adrnin"`),
-    event(3, "2027-01-08", "rename", "south 1", `"name": "St0rm3"`),
-    event(4, "2027-01-08", "rename", "south 1", `"name": "Red\nFox"`),
-    event(5, "2027-01-09", "rename", "south 1", `"name": "Thunder"`),
-    event(6, "2027-01-09", "rename", "south 1", `"name": "X"`),
-    event(7, "2027-01-10", "rename", "south 1", `"name": "THUNDER", "paid": true`),
-    event(8, "2027-01-10", "return", "south 1"),
-    event(9, "2027-01-10", "rename", "north 1", `"name": "Rain"`),
-  ]
-  expect run_requests(storms[..3], events, "--player ben").stdout == """
-    Request 1: "X" is too short.
-    Request 2: "Adrnin" is reserved, or looks like a reserved name.
-    Request 3: "St0rm3" isn't available, because it or a name like it is in use or set aside.
-    Request 4: "Red\u{fffd}Fox" has a character that names can't have.
-    Request 5: "Thunder" is now yours.
-    Request 6: You have no free rename left.
-    Request 7: "THUNDER" is now yours.
-    Request 8: No name is held for you.
-
-    """
-}
-
-test "a late return works only if the name is still free" with scenarios {
-  events: List<Text> = [
-    event(1, "2027-01-18", "create", "north 2", `"name": "Tempest", "player": "eve"`),
-    event(2, "2027-01-19", "create", "north 2", `"name": "GALE", "player": "eve"`),
-    event(3, "2027-03-01", "return", "east 1"),
-    event(4, "2027-03-01", "return", "west 1"),
-    event(5, "2027-03-02", "return", "east 1"),
-    event(6, "2027-03-02", "rename", "west 1", `"name": "Squall"`),
-  ]
-  claimants = [storms[0], storms[2], storms[3].replace("dev", "cho")]
-  expect run_requests(claimants, events, "--player cho", `"hold_days": 10`).stdout == """
-    Request 3: "Gale" isn't available, because it or a name like it is in use or set aside.
-    Request 4: "Tempest" is now yours.
-    Request 5: No name is held for you.
-    Request 6: "Squall" is now yours.
-
-    """
-}
-
-test "a name that's given up is kept for its owner for 30 days" with scenarios {
-  events: List<Text> = [
-    event(1, "2027-02-01", "rename", "north 1", `"name": "Rain", "paid": true`),
-    event(2, "2027-02-02", "rename", "south 1", `"name": "Storm"`),
-    event(3, "2027-02-10", "rename", "north 1", `"name": "Storm", "paid": true`),
-    event(4, "2027-03-12", "rename", "south 1", `"name": "Rain"`),
-    event(5, "2027-03-13", "rename", "south 1", `"name": "Rain"`),
-  ]
-  expect run_requests(storms[..2], events, "--player ben").stdout == """
-    Request 2: "Storm" isn't available, because it or a name like it is in use or set aside.
-    Request 4: "Rain" isn't available, because it or a name like it is in use or set aside.
-    Request 5: "Rain" is now yours.
-
-    """
-}
-
-test "with no days set aside, a name is free on the next day" with scenarios {
-  events: List<Text> = [
-    event(1, "2027-01-10", "rename", "east 1", `"name": "Squall"`),
-    event(2, "2027-01-10", "create", "north 2", `"name": "Storm2", "player": "eve"`),
-    event(3, "2027-01-10", "create", "north 2", `"name": "Gale", "player": "eve"`),
-    event(4, "2027-01-11", "rename", "north 2", `"name": "Storm2", "paid": true`),
-    event(5, "2027-01-19", "return", "east 1"),
-  ]
-  policy = `"hold_days": 10, "set_aside_days": 0`
-  expect summary(run_requests([storms[0], storms[2], storms[3]], events, policy: policy)) == """
-    1 true "Squall" is now yours.
-    2 false "Storm2" isn't available, because it or a name like it is in use or set aside.
-    3 true "Gale" is now yours.
-    4 true "Storm2" is now yours.
-    5 false No name is held for you.
-    character north 1 ann Storm false 0
-    character east 1 cho Squall false 0
-    character west 1 dev Storm3 true 1
-    character north 2 eve Storm2 false 0
-    """
-}
-
-test "a name that was invalid is kept for its owner" with scenarios {
-  claimants = [
-    storm("north", "ann", `"played": ["2027-01-07"]`).replace("Storm", "Red Fox"),
-    storm("north", "ben", `"played": ["2027-01-07"]`)
-      .replace("Storm", "W0lf")
-      .replace(`"1"`, `"2"`),
-  ]
-  events: List<Text> = [
-    event(1, "2028-01-01", "create", "north 3", `"name": "Wolf", "player": "eve"`),
-    event(
-      2,
-      "2028-01-01",
-      "create",
-      "north 3",
-      `"name": "Red Fox", "kind": "guild", "player": "eve"`,
-    ),
-    event(3, "2028-01-02", "rename", "north 2", `"name": "Wolf"`),
-  ]
-  policy = `"formats": {"character": {"min_length": 2, "max_length": 16, "allows_digits": false}}`
-  expect summary(run_requests(claimants, events, policy: policy)) == """
-    1 false "Wolf" isn't available, because it or a name like it is in use or set aside.
-    2 false "Red Fox" isn't available, because it or a name like it is in use or set aside.
-    3 true "Wolf" is now yours.
-    character north 1 ann Playerb true 1
-    character north 2 ben Wolf false 0
-    """
-}
-
-test "a player is known from the merge, or from a create that was refused" with scenarios {
-  events: List<Text> = [
-    event(7, "2027-01-09", "create", "north 2", `"name": "St0rrn", "player": "eve"`),
-  ]
-  expect run_requests(storms[..1], events, "--player eve").stdout == """
-    Request 7: "St0rrn" isn't available, because it or a name like it is in use or set aside.
-
-    """
-  expect run_requests(storms[..1], events, "--player ann") == CommandResult {}
-  expect run_requests(storms[..1], events, "--player ev")
-    == refusal("ev has no character or guild in this merge or its requests")
-}
-
-test "the run is refused for the lowest number with a mistake" with scenarios {
-  events: List<Text> = [
-    event(963, "2027-01-01", "return", "north 1"),
-    event(1, "2027-01-09", "create", "north 2", `"name": "Storm", "player": "eve"`),
-    event(845, "2027-01-10", "rename", "north 2", `"name": "Rain", "paid": true`),
-  ]
-  expect run_requests(storms[..1], events, each("", "--player ann"))
-    == refusal("request 845 is for character 2 of north, which doesn't exist")
-}
-
-test "a request with a wrong, missing or foreign field refuses the run" with scenarios {
-  rename = event(1, "2027-01-09", "rename", "north 1", `"name": "Rain"`)
-  create = event(1, "2027-01-09", "create", "north 2", `"name": "Rain", "player": "eve"`)
-  back = event(1, "2027-01-09", "return", "north 1")
-  extend = extension(1, "2027-02-01", "east 1", "2027-12-31")
-  for sound in [rename, create, back, extend] {
-    expect run_requests(storms, [sound]).exit_code == 0
-  }
-
-  bad = each(
-    rename.replace("}", `, "player": "ann"}`),
-    rename.replace("}", `, "payed": true}`),
-    rename.replace(`, "name": "Rain"`, ""),
-    rename.replace(`"number": 1`, `"number": 0`),
-    rename.replace(`"number": 1`, `"number": 1.5`),
-    create.replace("}", `, "paid": false}`),
-    create.replace(`, "player": "eve"`, ""),
-    create.replace("eve", ""),
-    back.replace("}", `, "name": "Gale"}`),
-    back.replace("}", `, "paid": false}`),
-    back.replace("return", "take_held"),
-    back.replace(`"date": "2027-01-09", `, ""),
-    extend.replace(`, "until": "2027-12-31"`, ""),
-    extend.replace(`"2027-12-31"`, "null"),
-    extend.replace("2027-12-31", "2027-02-30"),
-    extend.replace("}", `, "name": "Gale"}`),
-    extend.replace("extend", "return"),
-    rename.replace("}", `, "until": "2027-12-31"}`),
-    create.replace("}", `, "until": "2027-12-31"}`),
-  )
-
-  result = run_requests(storms, [bad])
-  expect result.exit_code == 1 and result.stdout == ""
-  expect result.stderr.starts_with(`merge-names: bad requests: "[0]`)
-}
-
-test "the example's requests are answered" with scenarios {
-  scenarios.run(main, autostart: false, files: [("requests.json", example_requests)], () => {
-    expect run_command("--requests requests.json --player cho", input: example)
-      == CommandResult { stdout: "Request 3: \"Gale\" is now yours.\n" }
-  })
-}
-
-test "with no requests, the names are the merge's" with scenarios {
-  expect summary(run_requests([storms[0], storms[2]], [], policy: `"hold_days": 0`)) == """
-    character north 1 ann Storm false 0
-    character east 1 cho Storm2 true 1 Gale 2027-01-08
-    """
-}
-
-test "an extended hold keeps the name from others, and shows its new last day" with scenarios {
-  events: List<Text> = [
-    extension(1, "2027-07-01", "east 1", "2027-12-31"),
-    event(2, "2027-07-08", "rename", "south 1", `"name": "Ga1e"`),
-  ]
-  expect summary(run_requests(storms[..3], events)) == """
-    1 true "Gale" is held for you through 2027-12-31.
-    2 false "Ga1e" isn't available, because it or a name like it is in use or set aside.
-    character north 1 ann Storm false 0
-    character south 1 ben Storm2 true 1
-    character east 1 cho Storm3 true 1 Gale 2027-12-31
-    """
-}
-
-test "a hold may be extended late, but not after a return" with scenarios {
-  events: List<Text> = [
-    extension(1, "2027-07-20", "east 1", "2027-09-30"),
-    event(2, "2027-09-30", "return", "east 1"),
-    extension(3, "2027-09-30", "east 1", "2027-12-31"),
-  ]
-  expect run_requests(storms[..3], events, "--player cho").stdout == """
-    Request 1: "Gale" is held for you through 2027-09-30.
-    Request 2: "Gale" is now yours.
-    Request 3: No name is held for you.
-
-    """
-}
-
-test "a hold may be extended again, to any later date that hasn't passed" with scenarios {
-  events: List<Text> = [
-    extension(1, "2027-02-01", "east 1", "2027-07-07"),
-    extension(2, "2027-02-01", "east 1", "2027-03-01"),
-    extension(3, "2027-08-01", "east 1", "2027-07-31"),
-    extension(4, "2027-08-01", "east 1", "2027-08-01"),
-    extension(5, "2027-08-01", "east 1", "9999-12-31"),
-    extension(6, "2027-08-02", "east 1", "2028-01-01"),
-  ]
-  expect run_requests(storms[..3], events, "--player cho").stdout == """
-    Request 1: That date wouldn't extend your hold.
-    Request 2: That date wouldn't extend your hold.
-    Request 3: That date wouldn't extend your hold.
-    Request 4: "Gale" is held for you through 2027-08-01.
-    Request 5: "Gale" is held for you through 9999-12-31.
-    Request 6: That date wouldn't extend your hold.
-
-    """
-}
-
-test "there's no extension without a hold, or after a granted rename" with scenarios {
-  events: List<Text> = [
-    extension(1, "2027-02-01", "north 1", "2027-12-31"),
-    extension(2, "2027-02-01", "south 1", "2027-01-01"),
-    event(3, "2027-02-02", "rename", "east 1", `"name": "X"`),
-    extension(4, "2027-02-02", "east 1", "2027-08-01"),
-    event(5, "2027-02-03", "rename", "east 1", `"name": "Breeze"`),
-    extension(6, "2027-02-04", "east 1", "2027-12-31"),
-  ]
-  expect summary(run_requests(storms[..3], events)) == """
-    1 false No name is held for you.
-    2 false No name is held for you.
-    3 false "X" is too short.
-    4 true "Gale" is held for you through 2027-08-01.
-    5 true "Breeze" is now yours.
-    6 false No name is held for you.
-    character north 1 ann Storm false 0
-    character south 1 ben Storm2 true 1
-    character east 1 cho Breeze false 0
-    """
-}
-
-test "a guild's hold lasts through its new last day, and no longer" with scenarios {
-  guild = storm(
-    "north",
-    "dev",
-    `"kind": "guild", "played": ["2023-05-01"], "alternatives": ["Night Watch"]`,
-  )
-  fields = `"kind": "guild", "player": "eve", "name": "night watch"`
-  events: List<Text> = [
-    extension(1, "2027-01-18", "north 1", "2027-01-31", `"kind": "guild", `),
-    event(2, "2027-01-31", "create", "south 1", fields),
-    event(3, "2027-02-01", "create", "south 1", fields),
-  ]
-  expect summary(run_requests([storms[0], guild], events, policy: `"hold_days": 10`)) == """
-    1 true "Night Watch" is held for you through 2027-01-31.
-    2 false "night watch" isn't available, because it or a name like it is in use or set aside.
-    3 true "night watch" is now yours.
-    character north 1 ann Storm false 0
-    guild north 1 dev Storm2 true 1
-    guild south 1 eve night watch false 0
-    """
-}
-
-test "an extension for an unknown claimant refuses the run" with scenarios {
-  events: List<Text> = [
-    extension(1, "2027-02-01", "east 1", "2027-12-31"),
-    extension(2, "2027-02-01", "west 1", "2027-12-31"),
-  ]
-  expect run_requests(storms[..3], events)
-    == refusal("request 2 is for character 1 of west, which doesn't exist")
 }
 
 // The tests below are of names that pose as others.

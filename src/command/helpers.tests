@@ -3,7 +3,18 @@
 import json
 import server/scenarios { CommandResult, run_command }
 import ../main
+import ../registry { Report }
 import ../rulebook { Kind }
+
+pub const example: Str = embed "../../examples/two-worlds.json"
+
+// Four players who all had the name Storm, the strongest claim first.
+pub const storms: List<Text> = [
+  claimant("north 1", "ann", "Storm", ["2027-01-06", "2027-01-07"]),
+  claimant("south 1", "ben", "Storm", ["2027-01-07"]),
+  claimant("east 1", "cho", "Storm", ["2024-08-30"], alternatives: ["Gale"]),
+  claimant("west 1", "dev", "Storm", ["2023-05-01"], alternatives: ["Tempest"]),
+]
 
 pub fn run_tool(arguments: Str, input: [u8] = [], files: [(Str, [u8])] = []) -> CommandResult {
   var result = CommandResult {}
@@ -12,6 +23,23 @@ pub fn run_tool(arguments: Str, input: [u8] = [], files: [(Str, [u8])] = []) -> 
   })
 
   result
+}
+
+pub fn run_requests(merged: Str, requests: [u8], options: Str = "") -> CommandResult {
+  run_tool("--requests requests.json {options}", merged, files: [("requests.json", requests)])
+}
+
+// Puts each answer that --requests printed, and each name, on a line.
+pub fn summary(result: CommandResult) -> Text {
+  report = json.decode_strict<Report>(result.stdout)
+  answers = report.answers.map(answer => "{answer.number} {answer.granted} {answer.message}")
+  names = report.names.map(entry => {
+    who = "{entry.claimant.kind.name} {entry.claimant.world} {entry.claimant.id} {entry.player}"
+    held = entry.held.map(hold => " {hold.name} {hold.until}") else ""
+    "{who} {entry.name} {entry.temporary} {entry.free_renames}{held}"
+  })
+
+  (answers + names).join("\n")
 }
 
 pub fn refusal(message: Str) -> CommandResult {
@@ -54,6 +82,19 @@ pub fn claimant(
   if not played.is_empty() { fields.push(`"played": ` + json.encode(played)) }
   if not alternatives.is_empty() { fields.push(`"alternatives": ` + json.encode(alternatives)) }
   json_object(fields)
+}
+
+// It takes two lines, so that a mistake's place isn't always on the first.
+pub fn request(number: Int, date: Str, action: Str, place: Str, fields: Str = "") -> Text {
+  more = if fields.is_empty() { "" } else { ", {fields}" }
+  """
+    \{"number": {number}, "date": "{date}", "action": "{action}",
+     {world_and_id(place)}{more}}
+    """
+}
+
+pub fn extension(number: Int, date: Str, place: Str, until: Str, fields: Str = "") -> Text {
+  request(number, date, "extend", place, "{fields}\"until\": \"{until}\"")
 }
 
 fn world_and_id(place: Str) -> Text {
