@@ -69,48 +69,6 @@ fn two_players(
   json.encode(Merge { date: merge_date(), claimants, look_alikes, policy })
 }
 
-fn lost_on_days(name: Str) -> CommandResult {
-  stdout = """
-    Your character "{name}" from south couldn't keep its name, because another with the same name, or one like it, had been played on more days.
-    It has the temporary name "{name}2" until you choose another.
-    You receive 101 credits and 1 free rename.
-
-    """
-  CommandResult { stdout }
-}
-
-test "a table is refused if an entry stands for ASCII that isn't listed with it" with scenarios {
-  with_tool(() => {
-    expect run_command("", input: two_players("Boss", "Bob", [["B", "ß"]])) == refusal(
-      `the look-alike table's entry "ß" has the plain spelling "ss", so its row would apply to `
-        + `that too: remove the entry, or add "ss" to its row`
-    )
-
-    expect run_command("", input: two_players("Sam", "Fam", [["f", "ſ"], ["s", "5"]])) == refusal(
-      `the look-alike table's entry "ſ" has the plain spelling "s", so its row would apply to `
-        + `that too: remove the entry, or add "s" to its row`
-    )
-  })
-}
-
-test "a studio that lists the plain spelling too gets what it asked for" with scenarios {
-  with_tool(() => {
-    input = two_players("Boss", "Bob", [["B", "ß"], ["ß", "ss"], ["a", "Ａ", "@"]])
-    expect run_command("--player cho", input) == lost_on_days("Bob")
-  })
-}
-
-test "a tangled table's entries are named as the studio typed them" with scenarios {
-  entry = each("ol", "OL", "ól")
-  with_tool(() => {
-    expect run_command("", input: two_players("Ann", "Bob", [["l", "1"], ["d", "cl", entry]]))
-      == refusal(
-        "the look-alike table can't match \"d\" with \"{entry}\": each row needs a single letter, "
-          + "which may look like only one run of other letters"
-      )
-  })
-}
-
 test "a min_length above 255 is refused" with scenarios {
   length = each(256, 1_000_000_000_000)
   format = Format { min_length: length, max_length: length }
@@ -128,29 +86,6 @@ test "if both formats have such a length, the same one is named in either order"
   with_tool(() => {
     expect run_command("", input: merge_json([], settings))
       == refusal("policy.formats.character.min_length can't be above 255")
-  })
-}
-
-// Each row makes an ideograph look like two of the next.
-fn doubling_rows(count: Int) -> List<List<Text>> {
-  List.filled_by(count, at => [ideograph(at), ideograph(at + 1).repeat(2)])
-}
-
-test "seven or more doubling rows are refused" with scenarios {
-  rows = doubling_rows(each(7, 40))
-  with_tool(() => {
-    expect run_command("", input: two_players("Ann", "Bob", rows)) == refusal(
-      "the look-alike table's rows, applied to one another, spell one letter out as more than 64 "
-        + "letters"
-    )
-  })
-}
-
-test "six are accepted, as is a min_length of 255 with any max_length" with scenarios {
-  formats = Formats { guild: Format { min_length: 255, max_length: 1_000_000_000_000 } }
-  input = two_players("Straße", "STRASSE", doubling_rows(6), Policy { formats })
-  with_tool(() => {
-    expect run_command("--player cho", input) == lost_on_days("STRASSE")
   })
 }
 
@@ -303,161 +238,6 @@ fn run_requests(
   })
 
   result
-}
-
-// The tests below are of names that pose as others.
-
-// Each name is a claimant's, the oldest first. Ann has the first `anns` of them, and Ben the rest.
-fn named(names: [Text], anns: Size, kind: Kind = :character) -> Merge {
-  var claimants = List<Claimant>()
-  for at, name in names {
-    (world, player) = if at < anns { ("north", "ann") } else { ("south", "ben") }
-    created = days_ago(2564 - at)
-    claimants.push(Claimant { kind, world, id: "{at + 1}", player, name, created })
-  }
-
-  Merge { date: merge_date(), claimants }
-}
-
-// Ben must have lost just these names, each for its reason, and have been given its temporary name.
-fn expect_losses(merged: Merge, losses: [(Str, Str, Str)]) {
-  kind = merged.claimants[0].kind.name
-  letters = losses.map(((name, reason, temporary)) => """
-    Your {kind} "{name}" from south couldn't keep its name, because {reason}.
-    It has the temporary name "{temporary}" until you choose another.
-    You receive 100 credits and 1 free rename.
-
-    """)
-
-  with_tool(() => {
-    expect run_command("--player ben", json.encode(merged))
-      == CommandResult { stdout: letters.join("\n") }
-  })
-}
-
-const is_later = "another with the same name, or one like it, was created earlier"
-const is_reserved = "that name is reserved, or looks like a reserved name"
-
-test "a stretched name is the same name, and strokes alone aren't one" with scenarios {
-  merged = Merge {
-    ..named(["محمد", "محـمد", "مديـر", "ـــ", "سـالم"], anns: 1),
-    reserved: ["مدير"],
-  }
-
-  expect_losses(merged, [
-    ("محـمد", is_later, "محـمد2"),
-    ("مديـر", is_reserved, "Player2"),
-    ("ـــ", "that name has no letter or digit", "Player3"),
-  ])
-}
-
-test "a name that's padded with a blank is lost" with scenarios {
-  names: List<Text> = ["Bob", "Admin\u{13441}", "Bob\u{16fe4}", "Eve\u{13442}"]
-  has_bad_character = "that name has a character that names can't have"
-  expect_losses(Merge { ..named(names, anns: 1), reserved: ["Admin"] }, [
-    (names[1], is_reserved, "Player2"),
-    (names[2], has_bad_character, "Player3"),
-    (names[3], has_bad_character, "Player4"),
-  ])
-}
-
-// Ann's guild is Red Fox, and Ben's have these names. The format allows other spaces, and a joiner.
-fn spaced_guilds(names: [Text]) -> Merge {
-  guild = Format { min_length: 2, max_length: 24, punctuation: " \u{3000}\u{a0}\u{200c}" }
-  Merge {
-    ..named(["Red Fox"] + names, anns: 1, kind: :guild),
-    reserved: ["Admin"],
-    policy: Policy { formats: Formats { guild } },
-  }
-}
-
-test "a name with a wide space at an end, or beside another, is lost" with scenarios {
-  names: List<Text> = [
-    "Red Fox\u{3000}",
-    "Admin\u{3000}",
-    "\u{a0}Admin",
-    "Red \u{3000}Fox",
-    "Blue\u{3000}Fox",
-  ]
-  has_bad_spacing = "that name has a space at one end, or two in a row"
-  expect_losses(spaced_guilds(names), [
-    (names[0], has_bad_spacing, "Guild2"),
-    (names[1], has_bad_spacing, "Guild3"),
-    (names[2], has_bad_spacing, "Guild4"),
-    (names[3], has_bad_spacing, "Guild5"),
-  ])
-}
-
-test "such a name can't be created, even if a joiner hides the space" with scenarios {
-  names: List<Text> = [
-    "Admin\u{3000}",
-    "Admin \u{200c}",
-    "Red \u{200c} Fox",
-    "Red\u{3000}Fox",
-    "Blue\u{a0}Fox",
-  ]
-  var events = List<Text>()
-  for at, name in names {
-    fields = `"kind": "guild", "player": "ben", "name": ` + json.quote(name)
-    events.push(event(at + 1, "2027-02-01", "create", "south {at + 1}", fields))
-  }
-
-  list = "[" + events.join(", ") + "]"
-  scenarios.run(main, autostart: false, files: [("requests.json", list)], () => {
-    input = json.encode(spaced_guilds([]))
-    expect run_command("--requests requests.json --player ben", input).stdout == """
-      Request 1: "Admin\u{3000}" has a space at one end, or two in a row.
-      Request 2: "Admin \u{200c}" has a space at one end, or two in a row.
-      Request 3: "Red \u{200c} Fox" has a space at one end, or two in a row.
-      Request 4: "Red\u{3000}Fox" isn't available, because it or a name like it is in use or set aside.
-      Request 5: "Blue\u{a0}Fox" is now yours.
-
-      """
-  })
-}
-
-test "a row of vowel signs applies, and joins no others" with scenarios {
-  names: List<Text> = [
-    "ம\u{bcb}கன்",
-    "म\u{94b}हन",
-    "മ\u{d4b}ഹന",
-    "ম\u{9cb}হন",
-    "ம\u{bc7}கன்",
-    "ம\u{bca}கன்",
-    "म\u{93e}\u{947}हन",
-    "മ\u{d4a}ഹന",
-    "ম\u{9cc}হন",
-    "ம\u{bc6}கன்",
-  ]
-  look_alikes: List<List<Text>> = [
-    ["\u{bcb}", "\u{bca}"],
-    ["\u{94b}", "\u{93e}\u{947}"],
-    ["\u{d4b}", "\u{d4a}"],
-    ["\u{9cb}", "\u{9cc}"],
-  ]
-  expect_losses(Merge { ..named(names, anns: 5), look_alikes }, [
-    (names[5], is_later, names[5] + "2"),
-    (names[6], is_later, names[6] + "2"),
-    (names[7], is_later, names[7] + "2"),
-    (names[8], is_later, names[8] + "2"),
-  ])
-}
-
-test "so does one that pairs a vowel sign with its own first half" with scenarios {
-  input = two_players("ಗ\u{cbf}ತಾ", "ಗ\u{cc0}ತಾ", [["\u{cbf}", "\u{cc0}"]])
-  with_tool(() => {
-    expect run_command("--player cho", input) == lost_on_days("ಗ\u{cc0}ತಾ")
-  })
-}
-
-// Another accent could come between the two that U+0C48 is made of.
-test "a row of signs that can't apply is refused, and named as it was typed" with scenarios {
-  with_tool(() => {
-    expect run_command("", input: two_players("Ann", "Bob", [["\u{c48}", "\u{c46}"]])) == refusal(
-      "the look-alike table's row of accents or vowel signs \"\u{c46}\", \"\u{c48}\" can't be applied "
-        + "everywhere: list each letter with those signs instead"
-    )
-  })
 }
 
 // The tests below are of the words for JSON that can't be read.

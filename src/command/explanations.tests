@@ -2,7 +2,7 @@
 import json
 import server/scenarios { CommandResult }
 import ../merge { Settlement }
-import ./helpers { claimant, merge_json, run_tool }
+import ./driver { claimant, merge_json, run_tool }
 
 with scenarios
 

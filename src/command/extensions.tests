@@ -1,6 +1,6 @@
 // What the command answers to requests to extend a hold.
 import server/scenarios
-import ./helpers {
+import ./driver {
   claimant, extension, json_list, merge_json, refusal, request, run_requests, storms, summary,
 }
 

@@ -1,6 +1,6 @@
 // What the command answers to returns, renames and new names, with --requests.
 import server/scenarios { CommandResult }
-import ./helpers {
+import ./driver {
   claimant, example, extension, json_list, merge_json, refusal, request, run_requests, storms,
   summary,
 }

@@ -2,6 +2,7 @@
 // These helpers run it, and write its input as a studio would, leaving out any field that's empty.
 import json
 import server/scenarios { CommandResult, run_command }
+import ../helpers { days_ago }
 import ../main
 import ../registry { Report }
 import ../rulebook { Kind }
@@ -82,6 +83,33 @@ pub fn claimant(
   if not played.is_empty() { fields.push(`"played": ` + json.encode(played)) }
   if not alternatives.is_empty() { fields.push(`"alternatives": ` + json.encode(alternatives)) }
   json_object(fields)
+}
+
+// Claimants with these names, none of them ever played. Each is a day younger than the one before,
+// so Ann's are the stronger.
+pub fn anns_and_bens(anns: [Text], bens: [Text], kind: Kind = :character) -> List<Text> {
+  var claimants = List<Text>()
+  for at, name in anns + bens {
+    (world, player) = if at < anns.size { ("north", "ann") } else { ("south", "ben") }
+    created = "{days_ago(2564 - at)}"
+    claimants.push(claimant("{world} {at + 1}", player, name, kind: kind, created: created))
+  }
+
+  claimants
+}
+
+pub const was_later = "another with the same name, or one like it, was created earlier"
+
+// What Ben is told of those, given each lost name, the reason and the temporary name.
+pub fn bens_letters(losses: [(Text, Text, Text)], kind: Kind = :character) -> CommandResult {
+  letters = losses.map(((name, reason, temporary)) => """
+    Your {kind.name} "{name}" from south couldn't keep its name, because {reason}.
+    It has the temporary name "{temporary}" until you choose another.
+    You receive 100 credits and 1 free rename.
+
+    """)
+
+  CommandResult { stdout: letters.join("\n") }
 }
 
 // It takes two lines, so that a mistake's place isn't always on the first.
