@@ -1,5 +1,5 @@
-// The tests in this folder run the real main on a simulated machine, and each file has one subject.
-// These helpers run it, and write its input as a studio would, leaving out any field that's empty.
+// Runs the real main on a simulated machine, for main.tests and the tests in this folder. It also
+// writes their input as a studio would, leaving out any field that's empty.
 import json
 import server/scenarios { CommandResult, run_command }
 import ../helpers { days_ago }
