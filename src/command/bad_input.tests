@@ -1,7 +1,7 @@
 // How the command refuses input that has a mistake, or can't be read as JSON.
 import json
 import server/scenarios { CommandResult }
-import ../merge { Merge }
+import ../merge { Merge, Settlement }
 import ./driver {
   example, extension, json_list, merge_json, refusal, request, run_requests, run_tool, storms,
 }
@@ -42,9 +42,22 @@ test "damaged input is settled or refused" (position: u16, new_byte: u8?) {
   index = Int(position) % input.size
   if new_byte is some(byte) { input[index] = byte } else { input.truncate(index) }
 
-  merged = json.decode_strict<Merge>(input) catch _ { return }
-  settlement = merge.settle(merged) catch _ { return }
-  expect settlement.outcomes.size == merged.claimants.size
+  result = run_tool("", input)
+  if settled(input) is some((merged, settlement)) {
+    expect result.exit_code == 0 and result.stderr == ""
+    expect json.decode_strict<Settlement>(result.stdout) == settlement
+    expect settlement.outcomes.size == merged.claimants.size
+  } else {
+    expect result.exit_code == 1 and result.stdout == ""
+    expect result.stderr.starts_with("merge-names: ")
+  }
+}
+
+// What the library makes of this input, or none if it can't read it or refuses it.
+fn settled(input: [u8]) -> (Merge, Settlement)? {
+  merged = json.decode_strict<Merge>(input) catch _ { return none }
+  settlement = merge.settle(merged) catch _ { return none }
+  (merged, settlement)
 }
 
 // The second claimant's name starts at line 3, column 57.
