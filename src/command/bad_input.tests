@@ -91,6 +91,11 @@ test "a badly encoded name in a request is refused with its place" {
     == refusal("bad requests: {half_pair} at line 2, column 44")
   expect run_requests(merge_json(storms), concat([start, latin_1_zoe, `"}]`]))
     == refusal("bad requests: {bad_byte} at line 2, column 42")
+
+  on_one_line = `{"number": 1, "date": "2027-02-01", "action": "rename", "world": "east", `
+    + `"id": "1", "name": "Hero\ud83d"}`
+  expect run_requests(merge_json(storms), "[\n{on_one_line}\n]\n")
+    == refusal("bad requests: {half_pair} at line 2, column 98")
 }
 
 // Some of the sound pieces only look like half of a pair.

@@ -96,3 +96,44 @@ test "an alternative that nobody ends with isn't called taken" {
 
     """
 }
+
+test "a tie compares ids as text, and a suffix of letters makes room for itself" {
+  claimants = [
+    claimant("north 9", "ben", "Shadow"),
+    claimant("north 10", "ann", "SHADOW"),
+    claimant("south 1", "ben", "shadow"),
+  ]
+
+  policy = `"formats": {"character": {"min_length": 2, "max_length": 6, "allows_digits": false}}`
+  input = merge_json(claimants, reserved: [], look_alikes: [], policy)
+  expect run_tool("--player ben", input).stdout == """
+    Your character "Shadow" from north couldn't keep its name, because another with the same name, or one like it, had an equal claim and won the tie-break.
+    It has the temporary name "Shadob" until you choose another.
+    You receive 100 credits and 1 free rename.
+
+    Your character "shadow" from south couldn't keep its name, because another with the same name, or one like it, had an equal claim and won the tie-break.
+    It has the temporary name "shadoc" until you choose another.
+    You receive 100 credits and 1 free rename.
+
+    """
+}
+
+test "each missed alternative has its own words, and credits follow the policy" {
+  days: List<Text> = ["2027-01-05", "2027-01-06", "2027-01-07"]
+  claimants = [
+    claimant("north 1", "ann", "Storm", days),
+    claimant("south 1", "ben", "Storm", days[..2], ["Storm", "Gale"]),
+    claimant("east 1", "cho", "St0rm", days[..1], ["GALE", "Admin", "X", "Rain", "Hail"]),
+  ]
+
+  policy = `"credits_per_loss": 1000, "credits_per_day_played": 250`
+  expect run_tool("--player cho", merge_json(claimants, policy: policy)).stdout == """
+    Your character "St0rm" from east couldn't keep its name, because another with the same name, or one like it, had been played on more days.
+    Your alternative "GALE" isn't available, because it or a name like it is in use or set aside.
+    Your alternative "Admin" is reserved, or looks like a reserved name.
+    Your alternative "X" is too short.
+    It's now called "Rain", one of your alternatives.
+    You receive 1,250 credits and 1 free rename.
+
+    """
+}

@@ -34,6 +34,25 @@ test "a hold may be extended late, but not after a return" {
     """
 }
 
+test "a late extension has to wait until another's name is no longer set aside" {
+  requests = json_list([
+    request(1, "2027-07-08", "create", "west 1", `"player": "eve", "name": "GALE"`),
+    extension(2, "2027-07-09", "east 1", "2027-12-31"),
+    request(3, "2027-08-01", "rename", "west 1", `"name": "Hail", "paid": true`),
+    extension(4, "2027-08-31", "east 1", "2027-12-31"),
+    extension(5, "2027-09-01", "east 1", "2027-12-31"),
+    request(6, "2027-09-02", "rename", "west 1", `"name": "Gale", "paid": true`),
+    request(7, "2027-12-31", "return", "east 1"),
+  ])
+  expect run_requests(merge_json([storms[0], storms[2]]), requests, "--player cho").stdout == """
+    Request 2: "Gale" isn't available, because it or a name like it is in use or set aside.
+    Request 4: "Gale" isn't available, because it or a name like it is in use or set aside.
+    Request 5: "Gale" is held for you through 2027-12-31.
+    Request 7: "Gale" is now yours.
+
+    """
+}
+
 test "a hold may be extended again, to any later date that hasn't passed" {
   requests = json_list([
     extension(1, "2027-02-01", "east 1", "2027-07-07"),

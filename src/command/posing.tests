@@ -2,7 +2,8 @@
 import json
 import server/scenarios
 import ./driver {
-  anns_and_bens, bens_letters, json_list, merge_json, request, run_requests, run_tool, was_later,
+  anns_and_bens, bens_letters, claimant, json_list, merge_json, request, run_requests, run_tool,
+  was_later,
 }
 
 with scenarios
@@ -76,6 +77,27 @@ test "a name with bad spacing can't be created, even if a joiner hides the space
     Request 3: "Red \u{200c} Fox" has a space at one end, or two in a row.
     Request 4: "Red\u{3000}Fox" isn't available, because it or a name like it is in use or set aside.
     Request 5: "Blue\u{a0}Fox" is now yours.
+
+    """
+}
+
+test "a space that a stroke keeps from an end doesn't count, but one between words does" {
+  claimants = [
+    claimant("north 1", "ann", "Red Fox", kind: :guild),
+    claimant("south 1", "ben", "Admin \u{640}", kind: :guild, created: "2020-01-02"),
+    claimant("south 2", "ben", "Red Fox \u{640}", [], ["Owls"], :guild, created: "2020-01-03"),
+    claimant("south 3", "ben", "Red \u{640} Fox", kind: :guild, created: "2020-01-04"),
+  ]
+
+  expect run_tool("--player ben", merge_json(claimants, look_alikes: [])).stdout == """
+    Your guild "Admin \u{640}" from south couldn't keep its name, because {is_reserved}.
+    It has the temporary name "Guild2" until you choose another.
+    You receive 100 credits and 1 free rename.
+
+    Your guild "Red Fox \u{640}" from south couldn't keep its name, because {was_later}.
+    It has the temporary name "Red Fox \u{640}2" until you choose another.
+    Since you were away, "Owls" is held for you through 2027-07-07.
+    You receive 100 credits and 1 free rename.
 
     """
 }

@@ -80,6 +80,20 @@ test "a late return works only if the name is still free" {
     """
 }
 
+test "a rename to my temporary name spends the free rename, and ends the hold" {
+  requests = json_list([
+    request(1, "2027-02-01", "rename", "east 1", `"name": "Storm2"`),
+    request(2, "2027-02-02", "return", "east 1"),
+    request(3, "2027-02-03", "rename", "east 1", `"name": "Gale"`),
+  ])
+  expect run_requests(merge_json([storms[0], storms[2]]), requests, "--player cho").stdout == """
+    Request 1: "Storm2" is now yours.
+    Request 2: No name is held for you.
+    Request 3: You have no free rename left.
+
+    """
+}
+
 test "a name that's given up is kept for its owner for 30 days" {
   requests = json_list([
     request(1, "2027-02-01", "rename", "north 1", `"name": "Rain", "paid": true`),

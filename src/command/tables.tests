@@ -78,6 +78,13 @@ test "a row that pairs a vowel sign with its own first half applies" {
   expect run_tool("--player ben", input) == bens_letters([(lost, was_later, lost + "2")])
 }
 
+test "a row of signs and a row with an accented letter apply together, but not under another accent" {
+  claimants = anns_and_bens(["ಗ\u{cbf}ತಾ", "Sơn", "Lợi"], ["ಗ\u{cc0}ತಾ", "Son", "Lọi"])
+  input = merge_json(claimants, look_alikes: [["\u{cbf}", "\u{cc0}"], ["ơ", "o"]])
+  expect run_tool("--player ben", input)
+    == bens_letters([("ಗ\u{cc0}ತಾ", was_later, "ಗ\u{cc0}ತಾ2"), ("Son", was_later, "Son2")])
+}
+
 // Another accent could come between the two that U+0C48 is made of.
 test "a row of signs that can't apply is refused, and named as it was typed" {
   expect run_with_table([["\u{c48}", "\u{c46}"]]) == refusal(
