@@ -42,7 +42,21 @@ pub fn all_characters() -> List<Char> {
 }
 
 // What can be put in a name without making it read as another: what's invisible, and the stroke.
+// This mustn't call `never_counts`, which it helps to check.
 pub fn is_padding(character: Char) -> Bool {
   unicode.is_default_ignorable(character)
     or character is '\u{640}' | '\u{13441}' | '\u{13442}' | '\u{16fe4}'
+}
+
+// An accent or a vowel sign. This mustn't call `is_mark`, which it helps to check.
+pub fn is_sign(character: Char) -> Bool { unicode.category(character).label.starts_with("M") }
+
+// Returns every text of up to `size` of these parts, including the empty one.
+pub fn texts_of(parts: [Text], size: Int) -> List<Text> {
+  var texts: List<Text> = [""]
+  for _ in 0..size {
+    texts = [""] + texts.flat_map(text => parts.map(part => part + text))
+  }
+
+  texts
 }

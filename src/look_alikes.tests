@@ -1,5 +1,5 @@
 import random
-import ./helpers { all_characters, ideograph, is_padding }
+import ./helpers { all_characters, ideograph, is_padding, is_sign }
 
 fn matches(rows: [List<Text>], a: Str, b: Str) -> Bool {
   look_alikes = LookAlikes.new(rows)
@@ -121,7 +121,7 @@ test "swapping a spelling for one in its row never changes a name's key" (
   }
 }
 
-fn key_or_problem(rows: [List<Text>], name: Str) -> Text {
+pub fn key_or_problem(rows: [List<Text>], name: Str) -> Text {
   LookAlikes.new(rows).key(name) catch problem { "{problem}" }
 }
 
@@ -227,16 +227,17 @@ fn without_padding(picks: Padded) -> Text {
   with_padding(picks.map(((piece, _)) => (piece, u8(0)))).replace("\u{fe77}", "\u{64e}")
 }
 
-fn key_if_accepted(rows: [List<Text>], name: Str) -> Key? {
-  LookAlikes.new(rows).key(name) catch _ { return none }
-}
-
 test "padding never counts, wherever it is in a name or an entry" (name: Padded, entry: Padded) {
   padded: List<List<Text>> = [["m", "rn"], ["口", without_padding(entry), with_padding(entry)]]
   plain: List<List<Text>> = [["m", "rn"], ["口", without_padding(entry)]]
+  plain_table = LookAlikes.new(plain) catch _ {
+    expect LookAlikes.new(padded) fails _
+    return
+  }
+
+  padded_table = LookAlikes.new(padded)
   for picks in [name, entry] {
-    expect key_if_accepted(padded, with_padding(picks))
-      == key_if_accepted(plain, without_padding(picks))
+    expect padded_table.key(with_padding(picks)) == plain_table.key(without_padding(picks))
   }
 }
 
@@ -255,8 +256,6 @@ test "every character matches its other cases and forms" {
   expect strays == "ı"
 }
 
-fn has_mark_category(character: Char) -> Bool { unicode.category(character).label.starts_with("M") }
-
 // Returns the letters and digits beside which the row's spellings don't match. It leaves out those
 // that Unicode makes an accent on a spelling, with or without a stroke, or composes with it, since
 // that's another letter.
@@ -265,8 +264,7 @@ fn letters_that_stop(row: List<Text>) -> Text {
   var strays = ""
   for character in all_characters().filter(one => unicode.is_letter(one) or unicode.is_digit(one)) {
     other = unicode.nfkc("{character}")
-    if other.trim_prefix("\u{640}").char_list().first() is some(first)
-        and has_mark_category(first) {
+    if other.trim_prefix("\u{640}").char_list().first() is some(first) and is_sign(first) {
       continue
     }
 
@@ -288,8 +286,7 @@ test "a row applies beside every letter and digit of every script" {
 test "pairing a letter with any accent leaves the other rows as they were" {
   letter = each("o", "ㅇ", "口", "\u{20000}")
   var strays = ""
-  for accent in all_characters()
-      .filter(one => has_mark_category(one) and is_distinct_character(one)) {
+  for accent in all_characters().filter(one => is_sign(one) and is_distinct_character(one)) {
     if not matches([["m", "rn"], [letter, "{accent}"]], "m{letter}", "rn{letter}") {
       strays.push_char(accent)
     }

@@ -1,4 +1,4 @@
-import ./helpers { all_characters, is_padding }
+import ./helpers { all_characters, is_padding, texts_of }
 
 fn usual() -> Rulebook {
   Rulebook.new(Formats {}, [["i", "1"], ["m", "rn"]], ["Admin", " Root "])
@@ -127,16 +127,6 @@ test "a stroke is valid wherever a letter is, but isn't one" {
 fn allowing(punctuation: Str) -> Rulebook {
   guild = Format { min_length: 1, max_length: 24, punctuation }
   Rulebook.new(Formats { guild }, [], ["Admin"])
-}
-
-// Returns every text of up to `size` of these parts, including the empty one.
-fn texts_of(parts: [Text], size: Int) -> List<Text> {
-  var texts: List<Text> = [""]
-  for _ in 0..size {
-    texts = [""] + texts.flat_map(text => parts.map(part => part + text))
-  }
-
-  texts
 }
 
 fn all_spaces() -> List<Text> {

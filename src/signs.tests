@@ -1,8 +1,8 @@
 // Rows of accents and vowel signs, tried through the whole look-alike table.
 import random
 import unicode
-import ./helpers { all_characters, is_padding }
-import ./look_alikes { LookAlikes }
+import ./helpers { all_characters, is_padding, is_sign, texts_of }
+import ./look_alikes { LookAlikes, key_or_problem }
 
 const aa = "\u{93e}"
 const e = "\u{947}"
@@ -84,8 +84,6 @@ test "the ticket's rows apply beside others of their scripts" {
   }
 }
 
-fn is_sign(character: Char) -> Bool { unicode.category(character).label.starts_with("M") }
-
 test "each sign that has parts can be paired with one of them, or is refused" {
   var accepted = 0
   for sign in all_characters().filter(one => is_sign(one)).map(one => "{one}") {
@@ -138,11 +136,6 @@ fn drawn_table(edit rng: random.Rng) -> (List<Text>, List<List<Text>>) {
   (signs, rows)
 }
 
-// Returns every text of up to two of these signs, including the empty one.
-fn short_runs(signs: [Text]) -> List<Text> {
-  [""] + signs.flat_map(first => signs.map(second => first + second) + [first])
-}
-
 test "a row is never ignored, and a refusal names one, the same in any order" (seed: u32) {
   var rng = random.new(seed)
   for _ in 0..10 {
@@ -152,11 +145,11 @@ test "a row is never ignored, and a refusal names one, the same in any order" (s
     backward = rows.reversed().map(row => row.reversed())
     look_alikes = LookAlikes.new(rows) catch problem {
       expect sign_rows.any(row => row.all(entry => "{problem}".contains("\"{entry}\"")))
-      expect (LookAlikes.new(backward).key("") catch other { "{other}" }) == "{problem}"
+      expect key_or_problem(backward, "") == "{problem}"
       continue
     }
 
-    runs = short_runs(signs)
+    runs = texts_of(signs, 2)
     for row in sign_rows {
       expect name_that_stops(look_alikes, row, runs.map(run => "ê{run}"), runs) is none
     }
@@ -195,7 +188,7 @@ test "two runs of signs match just if the table's swaps lead from one to the oth
   var rng = random.new(seed)
   (signs, rows) = drawn_table(edit rng)
   look_alikes = LookAlikes.new(rows) catch _ { return }
-  runs = short_runs(signs)
+  runs = texts_of(signs, 2)
   for key, group in runs.group_by(run => look_alikes.key("k{run}")) {
     found = reachable(rows, group[0], max(key.char_count(), 4))
     expect runs.filter(run => found.has(run)) == group
