@@ -12,7 +12,7 @@ test "case, width, invisible characters and the typing of an accent never count"
   expect matches([], "Straße", "STRASSE")
 }
 
-test "all else counts, unless the table says otherwise" {
+test "accents, spaces and other letters count, unless the table pairs them" {
   expect not matches([], "Rene", each("René", "R3ne", "Re ne", "Ren", "R\u{435}ne"))
   expect not matches([["o", "0"], ["l", "1"]], "Bob", each("B1b", "Boob"))
 }
@@ -59,7 +59,7 @@ test "small capitals, an extra dot and Greek capitals match only with rows" {
   expect matches([["a", "ᴀ"], ["i", "i\u{307}"], ["ι", "ί"]], a, b)
 }
 
-test "rows that share an accented letter or a run are joined too" {
+test "rows that share an accented letter or a run are joined" {
   (cyrillic_e, cyrillic_ae) = ("\u{435}", "\u{4d5}")
   expect matches([["é", "e"], ["é", cyrillic_e]], "Zoë", "Zo\u{451}")
   expect matches([["æ", "ae"], [cyrillic_ae, "AE"]], "Cǣl", "C{cyrillic_ae}\u{304}l")
@@ -349,7 +349,7 @@ test "two names match just if the table's swaps lead from one to the other" (row
   check_against_swaps(rows)
 }
 
-test "that holds for every table of one pair, and with rows that join it" {
+test "names match just as the swaps say, for every table of one pair, alone or with other rows" {
   pair: List<Spelling> = [each(Spelling.all), each(Spelling.all)]
   check_against_swaps([pair])
   check_against_swaps([pair, [:m, :rn], [:l, :one]])
@@ -381,7 +381,7 @@ test "a table means the same if its rows are cut into pairs" (rows: LongRows) {
   expect matching_names(in_pairs(rows)) == matching_names(rows)
 }
 
-test "that holds for every row of three" {
+test "every row of three means the same if it's cut into pairs" {
   (first, second) = (each(Spelling.all), each(Spelling.all))
   for third in Spelling.all {
     row: List<Spelling> = [first, second, third]
@@ -477,7 +477,7 @@ test "a table is refused for a plain spelling just if that isn't linked to its e
 }
 
 // Drawn tables seldom have a long chain of links.
-test "both hold for chains of three rows, whole or broken" {
+test "a plain spelling is accepted just if a chain of three rows links it, and joins nothing unasked" {
   (first, last) = (each(Form.all), each(Form.all))
   for link in Form.all {
     rows: List<List<Form>> = [[first, :beta], [link, :five], [:five, last]]
@@ -577,7 +577,7 @@ test "a table is refused just if it spells a letter out as more than 64" (seed: 
   }
 }
 
-test "the limit is exact, and counts letters with their accents" {
+test "the limit of 64 letters is exact, and counts letters with their accents" {
   letter = each(chained_letters)
   expect matches([["x", letter.repeat(64)]], "x", letter.repeat(64))
   expect key_or_problem([["x", letter.repeat(65)]], "").contains("more than 64")
@@ -597,7 +597,7 @@ test "a long run is accepted if no letter is spelled out as it" {
 
 // Each step spells a letter out as two of the one before, which comes down to bare accents. They
 // cling together, so they only ever look like one letter.
-test "letters that cling together can't double past the limit either" {
+test "letters that cling together can't double past the limit of 64" {
   steps = each(10, 60)
   (accents, stand_in) = ("\u{301}\u{301}", ideograph(0))
   var rows: List<List<Text>> = [[accents, stand_in], [accents, ideograph(1)]]

@@ -266,7 +266,7 @@ test "a merge with mistakes is refused in the same words, in any order" (
 }
 
 // Generated lists tend to be short, and alternatives only collide in a crowd.
-test "both hold for crowds" {
+test "a crowded merge is settled as the model says, in any order of input" {
   var rng = random.new(1)
   for _ in 0..300 {
     crowd = List.filled_by(10, _ => Entrant {

@@ -214,7 +214,7 @@ test "requests are answered as the model says, and names stay allowed and apart"
   }
 }
 
-test "so are requests among which holds are extended" {
+test "requests that extend holds are answered as the model says, even when they're late" {
   var rng = random.new(2), granted = 0, too_late = 0
   for _ in 0..1000 {
     (asked, answers) = check_against_model(draw_merge(edit rng), edit rng, with_extensions: true)

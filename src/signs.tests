@@ -18,7 +18,8 @@ const cedilla = "\u{327}"
 // Unicode leaves the first five where they're typed, and sorts the rest by where they're drawn.
 const single_signs: List<Text> = [aa, e, ai, o, dot, nukta, acute, grave, below, cedilla]
 
-const ticket_rows: List<List<Text>> = [
+// Signs that look like o, in Tamil, Hindi, Malayalam and Bengali.
+const rows_for_o: List<List<Text>> = [
   ["\u{bcb}", "\u{bca}"],
   [o, aa + e],
   ["\u{d4b}", "\u{d4a}"],
@@ -38,9 +39,9 @@ fn name_that_stops(look_alikes: LookAlikes, row: [Text], starts: [Text], ends: [
   none
 }
 
-test "these rows apply after every letter, with or without other signs" {
+test "common rows of signs apply after every letter, with or without other signs" {
   row: List<Text> = each(
-    ticket_rows + [
+    rows_for_o + [
       ["\u{cbf}", "\u{cc0}"],
       [ai, e + e],
       [dot, dot + dot],
@@ -63,7 +64,7 @@ test "these rows apply after every letter, with or without other signs" {
     is none
 }
 
-test "the ticket's rows apply beside others of their scripts" {
+test "rows for the vowel sign o apply beside other rows of their scripts" {
   others: List<List<Text>> = [
     ["\u{bc6}", "\u{bc7}"],
     ["\u{bbe}", "ர"],
@@ -77,7 +78,7 @@ test "the ticket's rows apply beside others of their scripts" {
     ["ख" + o, "रव" + o],
     ["\u{9cb}\u{982}", "\u{9cc}\u{982}"],
   ]
-  rows = ticket_rows + [each(others), each(others)]
+  rows = rows_for_o + [each(others), each(others)]
   look_alikes = LookAlikes.new(rows)
   for row in rows {
     expect name_that_stops(look_alikes, row, ["क", "ம"], ["", "न"]) is none
@@ -136,7 +137,7 @@ fn drawn_table(edit rng: random.Rng) -> (List<Text>, List<List<Text>>) {
   (signs, rows)
 }
 
-test "a row is never ignored, and a refusal names one, the same in any order" (seed: u32) {
+test "a row of signs is never ignored, and a refusal names one, the same in any order" (seed: u32) {
   var rng = random.new(seed)
   for _ in 0..10 {
     (signs, sign_rows) = drawn_table(edit rng)
@@ -202,7 +203,7 @@ test "a row with an accented letter needn't apply under a second accent or a vow
   expect look_alikes.key("ज{nukta}{o}या") != look_alikes.key("ज{o}या")
 }
 
-test "a letter can be listed with its signs instead" {
+test "a letter can be listed with its signs, where a row wouldn't reach them" {
   look_alikes = LookAlikes.new([["ơ", "o"], ["ợ", "ọ"], ["క\u{c48}", "క\u{c46}"]])
   expect look_alikes.key("Lợi") == look_alikes.key("Lọi")
   expect look_alikes.key("క\u{c48}క") == look_alikes.key("క\u{c46}క")

@@ -171,7 +171,7 @@ test "a player is known from the merge, or from a create that was refused" {
     == refusal("ev has no character or guild in this merge or its requests")
 }
 
-test "the run is refused for the lowest number with a mistake" {
+test "a run of requests is refused for the lowest number with a mistake" {
   requests = json_list([
     request(963, "2027-01-01", "return", "north 1"),
     request(1, "2027-01-09", "create", "north 2", `"name": "Storm", "player": "eve"`),
