@@ -2,7 +2,7 @@
 // are equal.
 import graph
 import unicode
-import ./characters { is_invisible, is_mark, never_counts, stroke }
+import ./characters { is_invisible, is_mark, never_counts, stroke_text }
 import ./signs { Signs, are_signs }
 
 // What a name is compared by. It's never shown to anyone.
@@ -140,7 +140,7 @@ fn fold(text: Str) -> Text {
 
   // A vowel sign that's drawn on a stroke has only now been parted from it.
   decomposed = unicode.nfkd(counted)
-  if decomposed.contains(stroke) { return fold(decomposed) }
+  if decomposed.contains(stroke_text) { return fold(decomposed) }
   unicode.nfkd(unicode.fold_full(decomposed))
 }
 

@@ -1,6 +1,6 @@
 // Decides which names anyone may have.
 import unicode
-import ./characters { is_invisible, is_stroke }
+import ./characters { is_accent, is_invisible, is_stroke_form, is_visible_letter }
 import ./look_alikes { Key, LookAlikes }
 
 pub type Kind = character | guild
@@ -114,7 +114,7 @@ fn Format.fault(self, name: Str) -> Fault? {
   for character in name.chars {
     is_letter = is_visible_letter(character) or (follows_letter and is_accent(character))
     if is_letter or (@allows_digits and unicode.is_digit(character)) {
-      if not is_stroke(character) and not is_accent(character) { has_letter_or_digit = true }
+      if not is_stroke_form(character) and not is_accent(character) { has_letter_or_digit = true }
     } else if not @lists(character) {
       return :bad_character
     }
@@ -143,14 +143,4 @@ fn Format.has_bad_spacing(self, name: Str) -> Bool {
   }
 
   has_space and is_word_empty
-}
-
-// Unicode has a few letters that are blank, such as the Hangul filler.
-fn is_visible_letter(character: Char) -> Bool {
-  unicode.is_letter(character) and not is_invisible(character)
-}
-
-// This includes the vowel signs of scripts such as Devanagari and Thai.
-fn is_accent(character: Char) -> Bool {
-  unicode.category(character) is :nonspacing_mark | :spacing_mark and not is_invisible(character)
 }
