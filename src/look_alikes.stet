@@ -2,7 +2,8 @@
 // are equal.
 import graph
 import unicode
-import ./characters { is_invisible, is_mark, never_counts, stroke_text }
+import ./characters { is_mark }
+import ./plain_spelling { plain_spelling }
 import ./signs { Signs, are_signs }
 
 // What a name is compared by. It's never shown to anyone.
@@ -55,12 +56,12 @@ TableProblem is Shown {
 // the rows and of their entries doesn't matter.
 pub fn LookAlikes.new(rows: [List<Text>]) -> LookAlikes {
   ordered = in_standard_order(rows)
-  folded = ordered.map(row => row.map(entry => fold(entry)))
-  if folded.any(row => row.any(entry => entry.is_empty())) { fail TableProblem.empty_entry }
+  plain_rows = ordered.map(row => row.map(entry => plain_spelling(entry)))
+  if plain_rows.any(row => row.any(entry => entry.is_empty())) { fail TableProblem.empty_entry }
   check_plain_spellings(ordered)
 
   // Rows are joined before their characters are picked out, since what they share may be longer.
-  groups = joined(folded)
+  groups = joined(plain_rows)
   characters = Swaps.of_characters(groups.map(row => characters_of(row)))
   sign_rows = groups.map(row => row.filter(entry => are_signs(entry))).filter(row => row.size > 1)
   signs = Signs.new(sign_rows, entry => characters.swap_characters(entry))
@@ -78,7 +79,7 @@ pub fn LookAlikes.key(self, name: Str) -> Key {
 
 // Applies all of the table but its swaps of whole letters.
 fn spelling(text: Str, characters: Swaps, signs: Signs) -> Text {
-  signs.apply(characters.swap_characters(signs.in_order(fold(text))))
+  signs.apply(characters.swap_characters(signs.in_order(plain_spelling(text))))
 }
 
 // Greek's iota subscript is typed as an accent, but folds to the letter iota.
@@ -86,8 +87,8 @@ const iota_subscript = "\u{345}"
 
 // The swaps of whole letters would match these entries only when they're bare, and not in a name.
 fn check_signs_match(row: [Entry]) {
-  own = row.filter(entry => are_signs(fold(entry.typed.replace(iota_subscript, ""))))
-  if own.all(entry => fold(entry.typed) == fold(own[0].typed)) { return }
+  own = row.filter(entry => are_signs(plain_spelling(entry.typed.replace(iota_subscript, ""))))
+  if own.all(entry => plain_spelling(entry.typed) == plain_spelling(own[0].typed)) { return }
   if own.any(entry => entry.spelling != own[0].spelling or entry.typed.contains(iota_subscript)) {
     fail TableProblem.unusable_signs(own.map(entry => entry.typed))
   }
@@ -97,8 +98,8 @@ fn check_signs_match(row: [Entry]) {
 // tie, so it can choose the entry that a refusal names, but not what matches.
 fn in_standard_order(rows: [List<Text>]) -> List<List<Text>> {
   rows
-    .map(row => row.sorted_by(entry => (fold(entry), entry)))
-    .sorted_by(row => (row.map(entry => fold(entry)), row))
+    .map(row => row.sorted_by(entry => (plain_spelling(entry), entry)))
+    .sorted_by(row => (row.map(entry => plain_spelling(entry)), row))
 }
 
 // A row applies to its entries' plain spellings, so ["B", "ß"] would make Bob match Boss. Where
@@ -106,12 +107,16 @@ fn in_standard_order(rows: [List<Text>]) -> List<List<Text>> {
 fn check_plain_spellings(rows: [List<Text>]) {
   var unlisted = List<Text>()
   for row in joined(rows) {
-    listed = Set.of(row.filter(entry => entry.is_ascii()).map(entry => fold(entry)))
-    unlisted.append(row.filter(entry => fold(entry).is_ascii() and not listed.has(fold(entry))))
+    listed = Set.of(row.filter(entry => entry.is_ascii()).map(entry => plain_spelling(entry)))
+    unlisted.append(
+      row.filter(
+        entry => plain_spelling(entry).is_ascii() and not listed.has(plain_spelling(entry))
+      )
+    )
   }
 
   if unlisted.min() is some(entry) {
-    fail TableProblem.unlisted_plain_spelling(entry, fold(entry))
+    fail TableProblem.unlisted_plain_spelling(entry, plain_spelling(entry))
   }
 }
 
@@ -128,31 +133,7 @@ fn characters_of(row: [Text]) -> List<Text> {
   row.filter(entry => entry.char_count() == 1).sorted_by(entry => (entry.chars.all(is_mark), entry))
 }
 
-// Returns the plain spelling, without the differences that never count: case, width, style,
-// invisible characters, strokes, and how an accent was typed.
-fn fold(text: Str) -> Text {
-  if text.is_ascii() { return text.lower_ascii() }
-
-  var counted = ""
-  for character in without_stroked_ends(text).chars {
-    if not never_counts(character) { counted.push_char(character) }
-  }
-
-  // A vowel sign that's drawn on a stroke has only now been parted from it.
-  decomposed = unicode.nfkd(counted)
-  if decomposed.contains(stroke_text) { return fold(decomposed) }
-  unicode.nfkd(unicode.fold_full(decomposed))
-}
-
-// A stroke is valid beside a space, so "Admin ـ" would otherwise be "Admin" with a space at its
-// end. A name that has a space at an end already is left as it is, to be refused for that.
-fn without_stroked_ends(text: Str) -> Str {
-  visible = unicode.trim_where(text, is_invisible)
-  if unicode.trim(visible) != visible { return text }
-  unicode.trim_where(visible, character => never_counts(character) or character.is_space())
-}
-
-// Splits folded text into letters, each with its accents. A Korean syllable is one letter.
+// Splits a plain spelling into letters, each with its accents. A Korean syllable is one letter.
 //
 // Graphemes alone are too coarse: "ㅋㅋ대" is just one, and a row for 대 would pass it by.
 fn letters_in(text: Str) -> List<Str> {
