@@ -1,26 +1,21 @@
 // Decides which names look alike. Each name is reduced to a key, and two names match if their keys
 // are equal.
 import graph
-import unicode
-import ./characters { is_mark }
+import ./character_swaps { CharacterSwaps }
+import ./letter_swaps { LetterSwaps }
 import ./plain_spelling { plain_spelling }
 import ./signs { Signs, are_signs }
 
 // What a name is compared by. It's never shown to anyone.
 pub type Key = Text
 
-pub type LookAlikes {
-  // Swaps of one character for another. These come first, and reach under accents, so that a table
-  // which pairs two letters also pairs their accented forms.
-  characters: Swaps,
-  // The rows of accents and vowel signs, which apply after any letter.
-  signs: Signs,
-  // The rest of the table: accented letters, and letters that look like several, as m does "rn".
-  letters: Swaps,
-}
+pub type LookAlikes { characters: CharacterSwaps, signs: Signs, letters: LetterSwaps }
+
+// `spelling` is what's left of an entry once all but whole letters have been swapped.
+pub data Entry { typed: Text, spelling: Text }
 
 // Rows can multiply each other's runs, so without a limit a few dozen would use up the memory.
-const max_spelled_letters = 64
+pub const max_spelled_letters = 64
 
 // Entries are given as the studio typed them.
 pub type TableProblem =
@@ -62,24 +57,24 @@ pub fn LookAlikes.new(rows: [List<Text>]) -> LookAlikes {
 
   // Rows are joined before their characters are picked out, since what they share may be longer.
   groups = joined(plain_rows)
-  characters = Swaps.of_characters(groups.map(row => characters_of(row)))
+  characters = CharacterSwaps.new(groups)
   sign_rows = groups.map(row => row.filter(entry => are_signs(entry))).filter(row => row.size > 1)
-  signs = Signs.new(sign_rows, entry => characters.swap_characters(entry))
+  signs = Signs.new(sign_rows, characters)
   entries = ordered.map(row => row.map(typed => {
     Entry { typed, spelling: spelling(typed, characters, signs) }
   }))
 
   for row in entries { check_signs_match(row) }
-  LookAlikes { characters, signs, letters: Swaps.new(entries) }
+  LookAlikes { characters, signs, letters: LetterSwaps.new(entries) }
 }
 
 pub fn LookAlikes.key(self, name: Str) -> Key {
-  @letters.swap_letters(spelling(name, @characters, @signs))
+  @letters.apply(spelling(name, @characters, @signs))
 }
 
 // Applies all of the table but its swaps of whole letters.
-fn spelling(text: Str, characters: Swaps, signs: Signs) -> Text {
-  signs.apply(characters.swap_characters(signs.in_order(plain_spelling(text))))
+fn spelling(text: Str, characters: CharacterSwaps, signs: Signs) -> Text {
+  signs.apply(characters.apply(signs.in_order(plain_spelling(text))))
 }
 
 // Greek's iota subscript is typed as an accent, but folds to the letter iota.
@@ -125,127 +120,4 @@ fn joined(rows: [List<Text>]) -> List<List<Text>> {
   links = rows.flat_map(row => row.flat_map(entry => [(row[0], entry), (entry, row[0])]))
   spellings = Set.of(rows.flat_map(row => row)).keys()
   graph.strongly_connected_components(spellings, links)
-}
-
-// Returns the entries that are one character. The first will stand for the rest, so accents go
-// last: a letter that became one would cling to the letter before it.
-fn characters_of(row: [Text]) -> List<Text> {
-  row.filter(entry => entry.char_count() == 1).sorted_by(entry => (entry.chars.all(is_mark), entry))
-}
-
-// Splits a plain spelling into letters, each with its accents. A Korean syllable is one letter.
-//
-// Graphemes alone are too coarse: "ㅋㅋ대" is just one, and a row for 대 would pass it by.
-fn letters_in(text: Str) -> List<Str> {
-  var letters = List<Str>()
-  for grapheme in unicode.graphemes(text) {
-    var start = 0, latest: Char? = none
-    for (at, character) in unicode.char_indices(grapheme) {
-      if latest is some(before) and unicode.is_letter(before) and not is_mark(character) {
-        if unicode.compose_chars(before, character) is some(syllable) {
-          latest = syllable
-          continue
-        }
-
-        letters.push(grapheme[start..at])
-        start = at
-      }
-
-      latest = character
-    }
-
-    letters.push(grapheme[start..])
-  }
-
-  letters
-}
-
-// Maps a letter, with its accents, to the letters that stand for it. No replacement has a letter
-// that is itself replaced, so one pass is enough.
-//
-// A letter is spelled out (m becomes "rn") and a run is never shortened, since runs can overlap:
-// "vvv" has to match both "wv" and "vw".
-type Swaps { by_letter: Map<Text, Text> }
-
-// `spelling` is what's left of an entry once it's folded and its characters and signs are swapped.
-type Entry { typed: Text, spelling: Text }
-
-// The first character of each row stands for the rest. No two rows may share one.
-fn Swaps.of_characters(rows: [List<Text>]) -> Swaps {
-  var swaps = Swaps { by_letter: Map() }
-  for row in rows {
-    for at in 1..row.size { swaps.by_letter[row[at]] = row[0] }
-  }
-
-  swaps
-}
-
-fn Swaps.new(rows: [List<Entry>]) -> Swaps {
-  var pairs = List<(Entry, Entry)>()
-  for row in rows {
-    shortest = row.min_by(entry => letters_in(entry.spelling).size) else continue
-    for entry in row { pairs.push((shortest, entry)) }
-  }
-
-  // Short pairs go first, because a letter that has been spelled out can't be paired again.
-  pairs.sort_by(((_, entry)) => letters_in(entry.spelling).size)
-
-  longest_entry = pairs.map(((_, entry)) => entry.spelling.size).max() else 0
-  var swaps = Swaps { by_letter: Map() }
-  for (first, second) in pairs { swaps.join(first.spelling, second.spelling, longest_entry) }
-  for (first, second) in pairs {
-    if swaps.swap_letters(first.spelling) != swaps.swap_letters(second.spelling) {
-      fail TableProblem.tangled(first.typed, second.typed)
-    }
-  }
-
-  swaps
-}
-
-// Makes two spellings match, if one of them comes down to a letter that the other doesn't have.
-fn Swaps.join(edit self, first: Str, second: Str, longest_entry: Size) {
-  a = @swap_letters(first)
-  b = @swap_letters(second)
-  (letter, replacement) = if letters_in(b).size == 1 { (b, a) } else { (a, b) }
-  if letters_in(letter).size != 1 { return }
-  if letters_in(replacement).any(part => part == letter) { return }
-
-  check_length(replacement, longest_entry)
-  only_this = Swaps { by_letter: Map.of_pairs([(letter, replacement)]) }
-  for _, edit earlier in @by_letter {
-    if earlier.contains(letter) {
-      earlier = only_this.swap_letters(earlier)
-      check_length(earlier, longest_entry)
-    }
-  }
-
-  @by_letter[letter] = replacement
-}
-
-// Letters such as bare accents cling together and read as one, so their bytes are counted too: no
-// letter of the table has more than its longest entry.
-fn check_length(replacement: Str, longest_entry: Size) {
-  if letters_in(replacement).size > max_spelled_letters
-      or replacement.size > max_spelled_letters * longest_entry {
-    fail TableProblem.spelled_too_long
-  }
-}
-
-fn Swaps.swap_letters(self, text: Str) -> Text {
-  var swapped = ""
-  for letter in letters_in(text) { @add_swapped(letter, edit swapped) }
-  swapped
-}
-
-fn Swaps.swap_characters(self, text: Str) -> Text {
-  var swapped = ""
-  for (at, character) in unicode.char_indices(text) {
-    @add_swapped(text[at..at + character.utf8_size()], edit swapped)
-  }
-
-  swapped
-}
-
-fn Swaps.add_swapped(self, letter: Str, edit swapped: Text) {
-  if @by_letter.get(letter) is some(other) { swapped.add(other) } else { swapped.add(letter) }
 }

@@ -1,4 +1,5 @@
 import random
+import unicode
 import ./helpers { all_characters, ideograph, is_padding, is_sign }
 
 fn matches(rows: [List<Text>], a: Str, b: Str) -> Bool {

@@ -1,6 +1,7 @@
 // Applies the look-alike table's rows of signs, which are accents and vowel signs. Such a row has
 // to reach inside a letter, where a sign may have several parts, and others beside it.
 import unicode
+import ./character_swaps { CharacterSwaps }
 import ./characters { is_mark }
 
 pub type Signs {
@@ -31,13 +32,13 @@ pub fn are_signs(folded: Str) -> Bool {
 
 // Takes folded rows that share no entry, and the table's swaps of single characters. What can't be
 // applied everywhere is left out, so the caller has to check that each row's entries now match.
-pub fn Signs.new(rows: [List<Text>], swap_characters: fn(Str) -> Text) -> Signs {
+pub fn Signs.new(rows: [List<Text>], characters: CharacterSwaps) -> Signs {
   var signs = Signs {}
   for number, row in rows { signs.share_layer(row, number) }
 
   groups = rows
     .flat_map(row => signs.by_layer(row))
-    .map(group => shortest_first(group.map(entry => swap_characters(entry))))
+    .map(group => shortest_first(group.map(entry => characters.apply(entry))))
 
   for group in groups {
     for entry in group { signs.spell_out(group[0], entry) }
