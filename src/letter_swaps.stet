@@ -5,7 +5,7 @@
 // "vvv" has to match both "wv" and "vw".
 import unicode
 import ./characters { is_mark }
-import ./look_alikes { Entry, TableProblem, max_spelled_letters }
+import ./look_alike_table { Entry, TableProblem, max_spelled_letters }
 
 // Maps a letter, with its accents, to the letters that stand for it. No replacement has a letter
 // that is itself replaced, so one pass is enough.

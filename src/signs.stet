@@ -3,6 +3,7 @@
 import unicode
 import ./character_swaps { CharacterSwaps }
 import ./characters { is_mark }
+import ./plain_spelling { plain_spelling }
 
 pub type Signs {
   // The signs that take the layer of one that they look like.
@@ -24,15 +25,26 @@ data Swap { from: Text, to: Text }
 // Rows can multiply each other's runs. A sign that would be longer than this isn't spelled out.
 const max_spelled_signs = 64
 
-// Thai's and Lao's vowel sign AM ends in what Unicode calls a letter.
-pub fn are_signs(folded: Str) -> Bool {
-  rest = folded.replace("\u{e4d}\u{e32}", "").replace("\u{ecd}\u{eb2}", "")
-  rest.chars.all(is_mark)
+// Two kinds of sign aren't all marks in a plain spelling. Thai's and Lao's AM end in what Unicode
+// calls a letter, but can be swapped like any other. Greek's iota subscript becomes the letter
+// iota, which can't be told from any other iota, so it's only a sign as it's typed.
+const thai_am = "\u{e4d}\u{e32}"
+const lao_am = "\u{ecd}\u{eb2}"
+const iota_subscript = "\u{345}"
+
+pub fn are_signs(plain: Str) -> Bool {
+  plain.replace(thai_am, "").replace(lao_am, "").chars.all(is_mark)
 }
 
-// Takes folded rows that share no entry, and the table's swaps of single characters. What can't be
-// applied everywhere is left out, so the caller has to check that each row's entries now match.
-pub fn Signs.new(rows: [List<Text>], characters: CharacterSwaps) -> Signs {
+pub fn is_typed_as_signs(typed: Str) -> Bool {
+  are_signs(plain_spelling(typed.replace(iota_subscript, "")))
+}
+
+// Takes rows of plain spellings that share no entry, and uses the entries that are signs. What
+// can't be applied everywhere is left out, so the caller has to check that each row's signs now
+// match.
+pub fn Signs.new(all_rows: [List<Text>], characters: CharacterSwaps) -> Signs {
+  rows = all_rows.map(row => row.filter(entry => are_signs(entry))).filter(row => row.size > 1)
   var signs = Signs {}
   for number, row in rows { signs.share_layer(row, number) }
 
@@ -49,7 +61,7 @@ pub fn Signs.new(rows: [List<Text>], characters: CharacterSwaps) -> Signs {
   signs
 }
 
-// Sorts folded text as Unicode would, if signs that look alike had one layer.
+// Sorts a plain spelling as Unicode would, if signs that look alike had one layer.
 pub fn Signs.in_order(self, take text: Text) -> Text {
   if @moved.is_empty() or not text.chars.any(character => @moved.has(character)) { return text }
 
