@@ -46,8 +46,7 @@ pub fn LookAlikes.key(self, name: Str) -> Key {
   @letters.apply(spelling(name, @characters, @signs))
 }
 
-// The first three steps. Signs are put in order before step 2, which could swap one for a character
-// that's sorted differently.
+// The first three steps. Signs are put in order before step 2, while each still has its own layer.
 fn spelling(text: Str, characters: CharacterSwaps, signs: Signs) -> Text {
   signs.apply(characters.apply(signs.in_order(plain_spelling(text))))
 }

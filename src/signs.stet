@@ -1,5 +1,16 @@
 // Applies the look-alike table's rows of signs, which are accents and vowel signs. Such a row has
 // to reach inside a letter, where a sign may have several parts, and others beside it.
+//
+// A name goes through three stages, and `Signs.new` builds them from the rows in the same order:
+//
+// 1. Layers (`in_order`). Unicode sorts a letter's signs, and may put two that look alike on
+//    different sides of a third. So a row's single signs are given one layer, and the name is
+//    sorted again. They're then in the same place, and the swaps of characters make them one sign.
+// 2. Spelling out (`apply`). A sign that looks like a run of others is replaced by that run, as
+//    Hindi's o is by aa and e. That's the first choice, since it works however runs overlap.
+// 3. Swaps of runs (`apply`). What's left pairs two runs, or a sign with a run that has it. The
+//    longer is replaced by the shorter, until none is left. A swap is only kept if that gives one
+//    result, whichever is applied first, and gives it quickly.
 import unicode
 import ./character_swaps { CharacterSwaps }
 import ./characters { is_mark }
@@ -10,8 +21,8 @@ pub type Signs {
   moved: Map<Char, Layer> = Map(),
   // The signs that look like a run of others. No run here has a sign that is itself spelled out.
   spelled: Map<Char, Text> = Map(),
-  // The rest. Applying these until none is left gives one result, whichever is applied first.
-  swaps: List<Swap> = [],
+  // The rest, which never disagree with one another.
+  swaps: List<RunSwap> = [],
 }
 
 // Unicode sorts a letter's signs by where they're drawn, so a dot below goes before an acute
@@ -20,7 +31,7 @@ pub type Signs {
 type Layer = Int
 
 // `to` is the shorter, or else the earlier as text, so swapping always comes to an end.
-data Swap { from: Text, to: Text }
+data RunSwap { from: Text, to: Text }
 
 // Rows can multiply each other's runs. A sign that would be longer than this isn't spelled out.
 const max_spelled_signs = 64
@@ -152,7 +163,7 @@ fn Signs.spelled_out(self, text: Str) -> Text {
 fn Signs.join(edit self, entries: [Text]) {
   runs = shortest_first(entries.map(entry => @apply(entry)))
   for run in runs {
-    swap = Swap { from: @apply(run), to: runs[0] }
+    swap = RunSwap { from: @apply(run), to: runs[0] }
     if (swap.from.char_count(), swap.from) <= (swap.to.char_count(), swap.to) { continue }
 
     @swaps.push(swap)
@@ -164,14 +175,14 @@ fn Signs.join(edit self, entries: [Text]) {
 }
 
 // Swaps that shorten nothing mustn't make work for each other, or a long name could take hours.
-fn feeds(first: Swap, second: Swap) -> Bool {
+fn feeds(first: RunSwap, second: RunSwap) -> Bool {
   [first, second].all(swap => swap.from.char_count() == swap.to.char_count())
     and not (overlaps(first.to, second.from).is_empty()
       and overlaps(second.from, first.to).is_empty())
 }
 
 // Returns true if, wherever the second swap starts inside the first, it's the same to apply either.
-fn Signs.agree(self, first: Swap, second: Swap) -> Bool {
+fn Signs.agree(self, first: RunSwap, second: RunSwap) -> Bool {
   overlaps(first.from, second.from).all(((at, both)) => {
     @apply(first.to + both[first.from.size..])
       == @apply(both[..at] + second.to + both[at + second.from.size..])
@@ -195,8 +206,11 @@ fn overlaps(first: Str, second: Str) -> List<(Size, Text)> {
 
 const unicode_layers: Map<Char, Layer> = find_unicode_layers()
 
-// These are Unicode's combining classes, renumbered from 1. The library only shows them by sorting.
+// These are Unicode's combining classes, renumbered from 1. The library only shows them by sorting,
+// which never moves a sign of class 0.
 fn find_unicode_layers() -> Map<Char, Layer> {
+  // U+0334 has the lowest class above 0, which is 1, and U+0345 has the highest, 240. So every sign
+  // that's sorted at all goes after the one or before the other.
   (lowest, highest) = ('\u{334}', '\u{345}')
   var movable = ""
   for code in 0..0x2_0000 {
