@@ -26,7 +26,11 @@ pub data Entry {
 
 pub data Report { answers: List<Answer>, names: List<Entry> }
 
+// The studio knows who asked from the request's number, so its JSON has no `player`. That's only
+// for picking out one player's answers, as --player does, and is empty in an answer that's read
+// back.
 pub Answer is Json { skip player }
+
 pub Report is Json
 
 pub type Registry {
@@ -39,9 +43,13 @@ pub type Registry {
   positions: Map<Identity, Position> = Map(),
   tenures: Map<Key, Tenure> = Map(),
   held_for: Map<Key, Position> = Map(),  // The merge's holds. The entry says if one still lasts.
-  old_keys: List<Key> = [],              // Of the names that went into the merge, by position.
+  old_keys: List<Key?> = [],             // By position, of the names that went into the merge.
   invalid: Set<Key> = Set(),             // Those of them that weren't allowed.
 }
+  // Every entry has a place in `old_keys`, where it's `none` if the entry was created after the
+  // merge.
+  claim @old_keys.size == @entries.size
+
   claim every claimant, position in @positions {
     position < @entries.size and @entries[position].claimant == claimant
   }
@@ -143,24 +151,38 @@ fn Registry.enter(edit self, outcome: Outcome) {
   claim every claimant, position in old @positions { @positions.get(claimant) == position }
 
   claimant = outcome.claimant
-  position = @entries.size
   if @positions.has(claimant) { fail WrongSettlement { claimant } }
-
-  @tenures[@unused_key(claimant, outcome.name)] = Tenure { owner: position }
-  if outcome.held is some(hold) { @held_for[@unused_key(claimant, hold.name)] = position }
 
   old_key = @rules.key(outcome.old_name)
   if @rules.fault(claimant.kind, outcome.old_name) is not none { @invalid.add(old_key) }
-  @old_keys.push(old_key)
-  @positions[claimant] = position
-  @entries.push(Entry {
+
+  entry = Entry {
     claimant,
     player: outcome.player,
     name: outcome.name,
     temporary: outcome.status is :temporary,
     free_renames: outcome.compensation?.free_renames else 0,
-    held: outcome.held,
-  })
+  }
+
+  position = @add(entry, @unused_key(claimant, outcome.name), old_key)
+  if outcome.held is some(hold) {
+    @held_for[@unused_key(claimant, hold.name)] = position
+    @entries[position].held = hold
+  }
+}
+
+// Adds a claimant, from the merge or a create. `key` is that of its name, and is passed in since a
+// caller may have worked it out already.
+fn Registry.add(edit self, take entry: Entry, take key: Key, take old_key: Key?) -> Position {
+  proved require entry.held is none and @rules.fault(entry.claimant.kind, entry.name) is none
+  proved require key == @rules.key(entry.name) and @is_clear_of_others(key, @entries.size)
+
+  position = @entries.size
+  @positions[entry.claimant] = position
+  @tenures[key] = Tenure { owner: position }
+  @old_keys.push(old_key)
+  @entries.push(entry)
+  position
 }
 
 fn Registry.unused_key(self, claimant: Identity, name: Str) -> Key {
@@ -338,15 +360,12 @@ fn Registry.rename(edit self, position: Position, rename: Rename) -> Verdict {
 }
 
 fn Registry.create(edit self, claimant: Identity, create: Create) -> Verdict {
-  // Nobody has this position yet, so no name counts as the asker's own.
-  position = @entries.size
-  if @refusal(position, claimant.kind, create.name) is some(refusal) {
+  if @refusal(none, claimant.kind, create.name) is some(refusal) {
     return :refused(create.name, refusal)
   }
 
-  @tenures[@rules.key(create.name)] = Tenure { owner: position }
-  @positions[claimant] = position
-  @entries.push(Entry { claimant, player: create.player, name: create.name })
+  entry = Entry { claimant, player: create.player, name: create.name }
+  _ = @add(entry, @rules.key(create.name), old_key: none)
   :granted(create.name)
 }
 
@@ -381,12 +400,13 @@ fn Registry.late_refusal(self, holder: Position, hold: Hold) -> Refusal? {
   @refusal(holder, @entries[holder].claimant.kind, hold.name)
 }
 
-fn Registry.refusal(self, asker: Position, kind: Kind, name: Str) -> Refusal? {
+// `asker` is none for a claimant that has yet to be created, and so has no name of its own.
+fn Registry.refusal(self, asker: Position?, kind: Kind, name: Str) -> Refusal? {
   if @rules.fault(kind, name) is some(fault) { return :not_allowed(fault) }
   if @is_free(@rules.key(name), asker) { none } else { :unavailable }
 }
 
-fn Registry.is_free(self, key: Key, asker: Position) -> Bool {
+fn Registry.is_free(self, key: Key, asker: Position?) -> Bool {
   if @tenures.get(key) is some(tenure) and tenure.owner != asker and @still_counts(tenure) {
     return false
   }
@@ -395,7 +415,7 @@ fn Registry.is_free(self, key: Key, asker: Position) -> Bool {
     if @entries[holder].has_hold_on(@today) { return false }
   }
 
-  not @invalid.has(key) or @old_keys.get(asker) == key
+  not @invalid.has(key) or (asker is some(position) and @old_keys[position] == key)
 }
 
 // Days are counted, and not added to a date, since the last one may be after the year 9999.

@@ -16,6 +16,8 @@ pub data Request {
   action: Flat<Action>,  // In JSON, its fields are beside the others.
 }
 
+// `take_held` is a player's return, and is "return" in JSON. In code that word would read as the
+// keyword, so the case is named for what a return does: it takes the held name.
 pub type Action = take_held | rename(Rename) | create(Create) | extend(Extend)
 
 // A paid rename needs no free one, and spends none.
