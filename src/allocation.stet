@@ -3,6 +3,8 @@
 // First, each name goes to the strongest of those who have it. Then those who lost take turns, the
 // strongest first, and each gets their first alternative that's still free. So nobody is displaced
 // once they have a name, and listing a popular alternative first costs a player nothing.
+//
+// The words that the claims use are in proofs/allocation.stet.
 part proofs/allocation
 
 import ./claimants { Claimant, Identity }
@@ -396,88 +398,4 @@ fn Pool.refusal(self, rules: Rulebook, claimant: Claimant, alternative: Str) -> 
 // A temporary name mustn't take an alternative from someone whose turn hasn't come yet.
 fn Pool.is_unwanted(self, key: Key) -> Bool {
   not (@holders.has(key) or @former.has(key) or @requested.has(key))
-}
-
-// The functions below are the words that the claims use. Those that need `key` aren't spec
-// functions, because a claim only supposes that it returns when it's reached through ordinary code.
-
-// The names are allowed, and the old one is only lost if it's not allowed, or to a stronger
-// claimant. The cause is the name's own fault, or what put that claimant ahead.
-fn Award.is_sound(self, rules: Rulebook, ranked: [Ranked], rank: Rank) -> Bool {
-  entry = ranked[rank]
-  if not @is_allowed(rules, entry.claimant.kind) { return false }
-  loss = @loss else return @name == entry.claimant.name and @held is none
-  keeper = @lost_to
-    else return loss.cause is :not_allowed(fault)
-      and rules.fault(entry.claimant.kind, entry.claimant.name) == fault
-
-  keeper < rank
-    and has_allowed_name(rules, entry)
-    and contests(rules, ranked[keeper], entry)
-    and loss.cause is :outranked(criterion)
-    and criterion == ranked[keeper].strength.deciding_criterion(entry.strength)
-}
-
-// The alternatives are refused in order, until one is given. It's only held if the player is
-// absent.
-spec fn Award.follows_wishes(self, entry: Ranked) -> Bool {
-  loss = @loss else return true
-  wishes = entry.claimant.alternatives
-  choice = wishes.get(loss.refused.size)
-  is_given = choice is not none and entry.strength.standing is not :absent
-
-  loss.refused.size <= wishes.size
-    and loss.is_temporary == not is_given
-    and (if is_given { choice == @name and @held is none } else { choice == @held })
-    and every at in 0..loss.refused.size {
-      loss.refused[at].alternative == wishes[at] and choice != wishes[at]
-    }
-}
-
-// An alternative is refused for its own fault, if it has one.
-fn Award.refuses_truly(self, rules: Rulebook, kind: Kind) -> Bool {
-  loss = @loss else return true
-  every at in 0..loss.refused.size {
-    match loss.refused[at].reason {
-      :not_allowed(fault) => rules.fault(kind, loss.refused[at].alternative) == fault
-      :unavailable => rules.fault(kind, loss.refused[at].alternative) is none
-    }
-  }
-}
-
-// Working out the keys of its names does return.
-spec fn Award.has_keys(self, rules: Rulebook) -> Bool {
-  rules.key(@name) returns _ and (@held is not some(held) or rules.key(held) returns _)
-}
-
-// This alternative was refused as unavailable.
-internal spec fn Award.was_denied(self, wish: Str) -> Bool {
-  @loss is some(loss)
-    and any one in loss.refused { one.reason is :unavailable and one.alternative == wish }
-}
-
-// The owner's old name has this key. If both it and the asker's were invalid, neither has the
-// right.
-internal fn had_right_to(key: Key, rules: Rulebook, owner: Ranked, asker: Ranked) -> Bool {
-  old_key(rules, owner) == key and (has_allowed_name(rules, owner) or old_key(rules, asker) != key)
-}
-
-fn contests(rules: Rulebook, rival: Ranked, entry: Ranked) -> Bool {
-  has_allowed_name(rules, rival) and old_key(rules, rival) == old_key(rules, entry)
-}
-
-fn old_key(rules: Rulebook, entry: Ranked) -> Key { rules.key(entry.claimant.name) }
-
-fn has_allowed_name(rules: Rulebook, entry: Ranked) -> Bool {
-  rules.fault(entry.claimant.kind, entry.claimant.name) is none
-}
-
-internal fn Award.has(self, rules: Rulebook, key: Key) -> Bool {
-  rules.key(@name) == key or (@held is some(held) and rules.key(held) == key)
-}
-
-fn Award.is_allowed(self, rules: Rulebook, kind: Kind) -> Bool {
-  rules.fault(kind, @name) is none
-    and (@held is not some(held)
-      or (rules.fault(kind, held) is none and rules.key(held) != rules.key(@name)))
 }
