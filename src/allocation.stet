@@ -60,7 +60,7 @@ pub fn allocate(rules: Rulebook, ranked: [Ranked]) -> List<Award> {
     every i, award in result {
       every j, other in result {
         every key: Key {
-          if award.has(rules, key) and other.has(rules, key) { i == j }
+          if award.has_name(rules, key) and other.has_name(rules, key) { i == j }
         }
       }
     }
@@ -70,18 +70,18 @@ pub fn allocate(rules: Rulebook, ranked: [Ranked]) -> List<Award> {
   claim if succeeds {
     every i, award in result {
       every j in 0..ranked.size {
-        if award.has(rules, old_key(rules, ranked[j])) {
-          old_key(rules, ranked[j]) == old_key(rules, ranked[i])
+        if award.has_name(rules, old_key(ranked[j], rules)) {
+          old_key(ranked[j], rules) == old_key(ranked[i], rules)
         }
       }
     }
   }
 
-  // Nobody keeps a name that a stronger claimant contests.
+  // Nobody keeps a name if they have a stronger rival for it.
   claim if succeeds {
     every i, award in result {
       if award.loss is none {
-        every j in 0..i { not contests(rules, ranked[j], ranked[i]) }
+        every j in 0..i { not is_rival(ranked[j], ranked[i], rules) }
       }
     }
   }
@@ -106,8 +106,8 @@ pub fn allocate(rules: Rulebook, ranked: [Ranked]) -> List<Award> {
       every wish: Text {
         if award.was_denied(wish) {
           key = rules.key(wish)
-          (any j, owner in ranked { j != i and had_right_to(key, rules, owner, ranked[i]) })
-            or (any j in 0..i { result[j].has(rules, key) })
+          (any j, owner in ranked { j != i and had_right_to(key, owner, ranked[i], rules) })
+            or (any j in 0..i { result[j].has_name(rules, key) })
         }
       }
     }
@@ -116,7 +116,7 @@ pub fn allocate(rules: Rulebook, ranked: [Ranked]) -> List<Award> {
   // A claim says nothing of a call that doesn't return, so callers need this to use the one above.
   claim if succeeds {
     every entry in ranked {
-      old_key(rules, entry) returns _ and has_allowed_name(rules, entry) returns _
+      old_key(entry, rules) returns _ and had_allowed_name(entry, rules) returns _
     }
   }
 
@@ -132,21 +132,21 @@ pub fn allocate(rules: Rulebook, ranked: [Ranked]) -> List<Award> {
     invariant every i, award in awards { award.is_sound(rules, ranked, i) }
     invariant every i, award in awards {
       every key: Key {
-        if award.has(rules, key) { pool.holders.get(key) == i }
+        if award.has_name(rules, key) { pool.holders.get(key) == i }
       }
     }
 
     invariant every i, award in awards {
       every j in 0..ranked.size {
-        if award.has(rules, old_key(rules, ranked[j])) {
-          old_key(rules, ranked[j]) == old_key(rules, ranked[i])
+        if award.has_name(rules, old_key(ranked[j], rules)) {
+          old_key(ranked[j], rules) == old_key(ranked[i], rules)
         }
       }
     }
 
     invariant every i, award in awards {
       if award.loss is none {
-        every j in 0..i { not contests(rules, ranked[j], ranked[i]) }
+        every j in 0..i { not is_rival(ranked[j], ranked[i], rules) }
       }
     }
 
@@ -161,32 +161,32 @@ pub fn allocate(rules: Rulebook, ranked: [Ranked]) -> List<Award> {
     }
 
     invariant every key, holder in pool.holders {
-      start.holders.get(key) == holder or holder < rank and awards[holder].has(rules, key)
+      start.holders.get(key) == holder or holder < rank and awards[holder].has_name(rules, key)
     }
 
     invariant every i, award in awards {
       every wish: Text {
         if award.was_denied(wish) {
-          start.blocks(rules.key(wish), i, old_key(rules, ranked[i]))
+          start.blocks(rules.key(wish), i, old_key(ranked[i], rules))
             or (pool.holders.get(rules.key(wish)) is some(holder) and holder < i)
         }
       }
     }
 
     award = pool.award(rules, ranked, rank, edit generator)
-    prove if has_allowed_name(rules, ranked[rank]) {
-      start.holders.get(old_key(rules, ranked[rank])) is some(keeper)
+    prove if had_allowed_name(ranked[rank], rules) {
+      start.holders.get(old_key(ranked[rank], rules)) is some(keeper)
         and keeper <= rank
-        and contests(rules, ranked[keeper], ranked[rank])
+        and is_rival(ranked[keeper], ranked[rank], rules)
         and (keeper == rank) == (award.loss is none)
     }
 
     prove award.is_sound(rules, ranked, rank)
-    prove every j in 0..ranked.size { pool.former.has(old_key(rules, ranked[j])) }
+    prove every j in 0..ranked.size { pool.former.has(old_key(ranked[j], rules)) }
 
     // No earlier award has these keys, so writing them takes nothing from anyone.
     prove every key: Key {
-      if award.has(rules, key) { pool.holders.get(key) is not some(holder) or holder == rank }
+      if award.has_name(rules, key) { pool.holders.get(key) is not some(holder) or holder == rank }
     }
 
     pool.holders[rules.key(award.name)] = rank
@@ -194,7 +194,7 @@ pub fn allocate(rules: Rulebook, ranked: [Ranked]) -> List<Award> {
 
     // This step makes the proof quicker.
     prove every key: Key {
-      if award.has(rules, key) { pool.holders.get(key) == rank }
+      if award.has_name(rules, key) { pool.holders.get(key) == rank }
     }
 
     awards.push(award)
@@ -206,13 +206,13 @@ pub fn allocate(rules: Rulebook, ranked: [Ranked]) -> List<Award> {
 
 // Starts with each allowed name in the hands of its strongest claimant.
 fn Pool.new(rules: Rulebook, ranked: [Ranked]) -> Pool {
-  claim every entry in ranked { result.former.has(old_key(rules, entry)) }
+  claim every entry in ranked { result.former.has(old_key(entry, rules)) }
   claim every entry in ranked {
-    old_key(rules, entry) returns _ and has_allowed_name(rules, entry) returns _
+    old_key(entry, rules) returns _ and had_allowed_name(entry, rules) returns _
   }
 
   claim every key in result.former {
-    any entry in ranked { old_key(rules, entry) == key }
+    any entry in ranked { old_key(entry, rules) == key }
   }
 
   claim every entry in ranked {
@@ -222,26 +222,26 @@ fn Pool.new(rules: Rulebook, ranked: [Ranked]) -> Pool {
   }
 
   claim every rank, entry in ranked {
-    if has_allowed_name(rules, entry) {
-      result.holders.get(old_key(rules, entry)) is some(keeper) and keeper <= rank
+    if had_allowed_name(entry, rules) {
+      result.holders.get(old_key(entry, rules)) is some(keeper) and keeper <= rank
     }
   }
 
   claim every key, keeper in result.holders {
     keeper < ranked.size
-      and has_allowed_name(rules, ranked[keeper])
-      and old_key(rules, ranked[keeper]) == key
+      and had_allowed_name(ranked[keeper], rules)
+      and old_key(ranked[keeper], rules) == key
   }
 
   var holders = Map<Key, Rank>(), former = Set<Key>(), requested = Set<Key>()
   for rank, entry in ranked {
-    invariant every i in 0..rank { former.has(old_key(rules, ranked[i])) }
+    invariant every i in 0..rank { former.has(old_key(ranked[i], rules)) }
     invariant every i in 0..rank {
-      old_key(rules, ranked[i]) returns _ and has_allowed_name(rules, ranked[i]) returns _
+      old_key(ranked[i], rules) returns _ and had_allowed_name(ranked[i], rules) returns _
     }
 
     invariant every key in former {
-      any i in 0..rank { old_key(rules, ranked[i]) == key }
+      any i in 0..rank { old_key(ranked[i], rules) == key }
     }
 
     invariant every i in 0..rank {
@@ -249,15 +249,15 @@ fn Pool.new(rules: Rulebook, ranked: [Ranked]) -> Pool {
     }
 
     invariant every i in 0..rank {
-      if has_allowed_name(rules, ranked[i]) {
-        holders.get(old_key(rules, ranked[i])) is some(keeper) and keeper <= i
+      if had_allowed_name(ranked[i], rules) {
+        holders.get(old_key(ranked[i], rules)) is some(keeper) and keeper <= i
       }
     }
 
     invariant every key, keeper in holders {
       keeper < rank
-        and has_allowed_name(rules, ranked[keeper])
-        and old_key(rules, ranked[keeper]) == key
+        and had_allowed_name(ranked[keeper], rules)
+        and old_key(ranked[keeper], rules) == key
     }
 
     claimant = entry.claimant
@@ -322,8 +322,8 @@ fn Pool.replacement(
 
   claim if succeeds {
     every key: Key {
-      if result.has(rules, key) {
-        not @holders.has(key) and (not @former.has(key) or key == old_key(rules, entry))
+      if result.has_name(rules, key) {
+        not @holders.has(key) and (not @former.has(key) or key == old_key(entry, rules))
       }
     }
   }
@@ -336,7 +336,7 @@ fn Pool.replacement(
     every wish: Text {
       if result.was_denied(wish) {
         @holders.has(rules.key(wish))
-          or (@former.has(rules.key(wish)) and rules.key(wish) != old_key(rules, entry))
+          or (@former.has(rules.key(wish)) and rules.key(wish) != old_key(entry, rules))
       }
     }
   }

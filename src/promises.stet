@@ -216,7 +216,7 @@ pub proof fn no_free_alternative_is_passed_over(merge: Merge) {
 
     prove every j, award in awards {
       every key: Key {
-        award.has(rules, key) == has_name(settlement.outcomes[j], rules, key)
+        award.has_name(rules, key) == has_name(settlement.outcomes[j], rules, key)
       }
     }
 
@@ -225,7 +225,7 @@ pub proof fn no_free_alternative_is_passed_over(merge: Merge) {
         if awards[i].was_denied(wish) {
           key = rules.key(wish)
           (any j, owner in ranked {
-            j != i and allocation.had_right_to(key, rules, owner, ranked[i])
+            j != i and allocation.had_right_to(key, owner, ranked[i], rules)
           }) or (any j in 0..i { has_name(settlement.outcomes[j], rules, key) })
         }
       }
@@ -234,7 +234,7 @@ pub proof fn no_free_alternative_is_passed_over(merge: Merge) {
     prove every i, one in settlement.outcomes {
       every key: Key {
         if any j, owner in ranked {
-          j != i and allocation.had_right_to(key, rules, owner, ranked[i])
+          j != i and allocation.had_right_to(key, owner, ranked[i], rules)
         } {
           any j, other in settlement.outcomes { j != i and had_right_to(key, other, one, rules) }
         }
@@ -389,7 +389,7 @@ pub proof fn an_unavailable_alternative_is_in_use_or_set_aside(merge: Merge) {
 
     prove every j, award in awards {
       every key: Key {
-        award.has(rules, key) == has_name(settlement.outcomes[j], rules, key)
+        award.has_name(rules, key) == has_name(settlement.outcomes[j], rules, key)
       }
     }
 

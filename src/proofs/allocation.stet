@@ -16,8 +16,8 @@ fn Award.is_sound(self, rules: Rulebook, ranked: [Ranked], rank: Rank) -> Bool {
       and rules.fault(entry.claimant.kind, entry.claimant.name) == fault
 
   keeper < rank
-    and has_allowed_name(rules, entry)
-    and contests(rules, ranked[keeper], entry)
+    and had_allowed_name(entry, rules)
+    and is_rival(ranked[keeper], entry, rules)
     and loss.cause is :outranked(criterion)
     and criterion == ranked[keeper].strength.deciding_criterion(entry.strength)
 }
@@ -62,21 +62,21 @@ internal spec fn Award.was_denied(self, wish: Str) -> Bool {
 
 // The owner's old name has this key. If both it and the asker's were invalid, neither has the
 // right.
-internal fn had_right_to(key: Key, rules: Rulebook, owner: Ranked, asker: Ranked) -> Bool {
-  old_key(rules, owner) == key and (has_allowed_name(rules, owner) or old_key(rules, asker) != key)
+internal fn had_right_to(key: Key, owner: Ranked, asker: Ranked, rules: Rulebook) -> Bool {
+  old_key(owner, rules) == key and (had_allowed_name(owner, rules) or old_key(asker, rules) != key)
 }
 
-fn contests(rules: Rulebook, rival: Ranked, entry: Ranked) -> Bool {
-  has_allowed_name(rules, rival) and old_key(rules, rival) == old_key(rules, entry)
+fn is_rival(rival: Ranked, entry: Ranked, rules: Rulebook) -> Bool {
+  had_allowed_name(rival, rules) and old_key(rival, rules) == old_key(entry, rules)
 }
 
-fn old_key(rules: Rulebook, entry: Ranked) -> Key { rules.key(entry.claimant.name) }
+fn old_key(entry: Ranked, rules: Rulebook) -> Key { rules.key(entry.claimant.name) }
 
-fn has_allowed_name(rules: Rulebook, entry: Ranked) -> Bool {
+fn had_allowed_name(entry: Ranked, rules: Rulebook) -> Bool {
   rules.fault(entry.claimant.kind, entry.claimant.name) is none
 }
 
-internal fn Award.has(self, rules: Rulebook, key: Key) -> Bool {
+internal fn Award.has_name(self, rules: Rulebook, key: Key) -> Bool {
   rules.key(@name) == key or (@held is some(held) and rules.key(held) == key)
 }
 
@@ -87,7 +87,7 @@ fn Award.is_allowed(self, rules: Rulebook, kind: Kind) -> Bool {
 }
 
 fn Award.stands_in_way(self, rules: Rulebook, entry: Ranked, key: Key) -> Bool {
-  @has(rules, key) or (old_key(rules, entry) == key and not has_allowed_name(rules, entry))
+  @has_name(rules, key) or (old_key(entry, rules) == key and not had_allowed_name(entry, rules))
 }
 
 // Of a pool that's new: the key is someone else's from the start.
@@ -106,25 +106,25 @@ proof fn denials_have_a_cause(
   end: Pool,
 ) {
   require awards.size == ranked.size
-  require every entry in ranked { old_key(rules, entry) returns _ }
+  require every entry in ranked { old_key(entry, rules) returns _ }
   require every key in start.former {
-    any entry in ranked { old_key(rules, entry) == key }
+    any entry in ranked { old_key(entry, rules) == key }
   }
 
   require every key, keeper in start.holders {
     keeper < ranked.size
-      and has_allowed_name(rules, ranked[keeper])
-      and old_key(rules, ranked[keeper]) == key
+      and had_allowed_name(ranked[keeper], rules)
+      and old_key(ranked[keeper], rules) == key
   }
 
   require every key, holder in end.holders {
-    start.holders.get(key) == holder or holder < awards.size and awards[holder].has(rules, key)
+    start.holders.get(key) == holder or holder < awards.size and awards[holder].has_name(rules, key)
   }
 
   require every i, award in awards {
     every wish: Text {
       if award.was_denied(wish) {
-        start.blocks(rules.key(wish), i, old_key(rules, ranked[i]))
+        start.blocks(rules.key(wish), i, old_key(ranked[i], rules))
           or (end.holders.get(rules.key(wish)) is some(holder) and holder < i)
       }
     }
@@ -134,22 +134,22 @@ proof fn denials_have_a_cause(
     every wish: Text {
       if award.was_denied(wish) {
         key = rules.key(wish)
-        (any j, owner in ranked { j != i and had_right_to(key, rules, owner, ranked[i]) })
-          or (any j in 0..i { awards[j].has(rules, key) })
+        (any j, owner in ranked { j != i and had_right_to(key, owner, ranked[i], rules) })
+          or (any j in 0..i { awards[j].has_name(rules, key) })
       }
     }
   }
 
   // These steps are for the reader: the two ways in which a name is someone else's from the start.
   prove every asker in ranked {
-    every key, keeper in start.holders { had_right_to(key, rules, ranked[keeper], asker) }
+    every key, keeper in start.holders { had_right_to(key, ranked[keeper], asker, rules) }
   }
 
   // This is the second way: the name was another's, even if it wasn't allowed.
   prove every i, asker in ranked {
     every key in start.former {
-      if key != old_key(rules, asker) {
-        any j, owner in ranked { j != i and had_right_to(key, rules, owner, asker) }
+      if key != old_key(asker, rules) {
+        any j, owner in ranked { j != i and had_right_to(key, owner, asker, rules) }
       }
     }
   }
@@ -171,15 +171,15 @@ pub proof fn a_denied_name_is_in_use_or_was_invalid(rules: Rulebook, ranked: [Ra
 
   if allocate(rules, ranked) returns awards {
     prove every j, award in awards {
-      if award.loss is none { award.has(rules, old_key(rules, ranked[j])) }
+      if award.loss is none { award.has_name(rules, old_key(ranked[j], rules)) }
     }
 
     prove every j, award in awards {
-      if award.loss is not none and has_allowed_name(rules, ranked[j]) {
+      if award.loss is not none and had_allowed_name(ranked[j], rules) {
         award.lost_to is some(keeper)
           and keeper < j
           and awards[keeper].loss is none
-          and old_key(rules, ranked[keeper]) == old_key(rules, ranked[j])
+          and old_key(ranked[keeper], rules) == old_key(ranked[j], rules)
       }
     }
   }
