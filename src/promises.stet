@@ -209,17 +209,7 @@ pub proof fn no_free_alternative_is_passed_over(merge: Merge) {
       }
     }
 
-    prove every j, entry in ranked {
-      settlement.outcomes[j].old_name == entry.claimant.name
-        and settlement.outcomes[j].claimant.kind == entry.claimant.kind
-    }
-
-    prove every j, award in awards {
-      every key: Key {
-        award.has_name(rules, key) == has_name(settlement.outcomes[j], rules, key)
-      }
-    }
-
+    outcomes_agree_with_awards(merge)
     prove every i, one in settlement.outcomes {
       every wish: Text {
         if awards[i].was_denied(wish) {
@@ -380,20 +370,9 @@ pub proof fn an_unavailable_alternative_is_in_use_or_set_aside(merge: Merge) {
     }
   }
 
-  if settle(merge) returns settlement {
-    ranked = merge.ranked()
-    prove every j, entry in ranked {
-      settlement.outcomes[j].old_name == entry.claimant.name
-        and settlement.outcomes[j].claimant.kind == entry.claimant.kind
-    }
-
-    prove every j, award in awards {
-      every key: Key {
-        award.has_name(rules, key) == has_name(settlement.outcomes[j], rules, key)
-      }
-    }
-
-    allocation.a_denied_name_is_in_use_or_was_invalid(rules, ranked)
+  if settle(merge) returns _ {
+    outcomes_agree_with_awards(merge)
+    allocation.a_denied_name_is_in_use_or_was_invalid(rules, merge.ranked())
   }
 }
 
@@ -428,6 +407,25 @@ pub proof fn order_of_input_is_ignored(a: Merge, b: Merge) {
   claimants.order_is_ignored(a.claimants, b.claimants)
   prove identical(a.reserved.sorted(), b.reserved.sorted())
   rows_sort_alike(a.look_alikes.map(row => row.sorted()), b.look_alikes.map(row => row.sorted()))
+}
+
+// Carries what allocation.stet proves of the ranking and its awards over to the outcomes.
+proof fn outcomes_agree_with_awards(merge: Merge) {
+  spec rules = merge.rulebook()
+  claim if settle(merge) returns settlement {
+    every j, entry in merge.ranked() {
+      settlement.outcomes[j].old_name == entry.claimant.name
+        and settlement.outcomes[j].claimant.kind == entry.claimant.kind
+    }
+  }
+
+  claim if settle(merge) returns settlement {
+    every j, award in merge.awards() {
+      every key: Key {
+        award.has_name(rules, key) == has_name(settlement.outcomes[j], rules, key)
+      }
+    }
+  }
 }
 
 proof fn rows_sort_alike(a: [List<Text>], b: [List<Text>]) {
