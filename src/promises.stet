@@ -377,6 +377,7 @@ pub proof fn an_unavailable_alternative_is_in_use_or_set_aside(merge: Merge) {
 }
 
 // Whichever stronger claimant keeps my name, the words for the rule that decided are true of us.
+// It rests on the last claim of `ranking.rank`, which says that of the criterion behind the words.
 pub proof fn the_reason_is_true(merge: Merge) {
   spec records = merge.records()
   claim if settle(merge) returns _ {

@@ -47,7 +47,9 @@ pub fn rank(
     }
   }
 
-  // The criterion that puts one claimant ahead of another is true of their records.
+  // The criterion that puts one claimant ahead of another is true of their records. This is a step
+  // that `the_reason_is_true` in promises.stet needs: without it, that proof doesn't find the
+  // character that makes the keeper's player present.
   claim every i in 0..result.size {
     every j in 0..i {
       is_true_of(
@@ -130,7 +132,9 @@ pub fn Strength.deciding_criterion(self, other: Strength) -> Criterion {
   :tie_break
 }
 
-// For claims: what a player who is told of this criterion would expect to find in the records.
+// For the last claim of `rank`: what's in the records if this criterion decided. `wording.is_true`
+// says the same of the words that a player reads. It's kept apart, so that it can check that each
+// criterion is given the right words.
 fn is_true_of(criterion: Criterion, winner: Claimant, loser: Claimant, all: [Claimant]) -> Bool {
   match criterion {
     :presence => winner.last_seen() > loser.last_seen()
