@@ -16,7 +16,7 @@
 ## Other rules
 
 ### Valid names
-- A valid name has letters of any script, with their accents, and the digits and punctuation that its format allows. It has at least one letter or digit, and no space at an end or beside another. Its length counts code points.
+- A valid name has letters of any script, with their accents, and the digits and punctuation that its format allows. It has at least one letter or digit, and no space at an end or beside another.
 - The invisible characters are those that Unicode calls default ignorable, and U+13441, U+13442 and U+16FE4. One is only valid in a name if the format's `punctuation` lists it.
 - Every Unicode space that the format allows counts as a space, and an allowed invisible character neither hides an end nor separates two spaces. A name with one that isn't allowed, other than the ordinary space, "has a character that names can't have".
 - A stretching stroke is valid wherever a letter is, but doesn't count as the one letter that a name needs, even with a vowel sign on it.
@@ -24,11 +24,10 @@
 
 ### Matching
 - Accents, spaces and punctuation count, but a space that only strokes keep from an end doesn't, in a name or in a table's entry. So "Admin ـ" is valid and matches "Admin", while "Red ـ Fox" stays apart from "Red Fox".
-- Rows of the look-alike table that share a letter or a run are joined, whatever its case. So a row that pairs `I` with `l` also makes "Mail" match "Mall".
 - An entry stands for its plain spelling even if that isn't ASCII, and then it needn't be listed. So `["u", "µ"]`, with the micro sign, also makes u match the Greek μ and its capital.
-- A row that pairs two plain letters also pairs their accented forms.
+- A row of the look-alike table that pairs two plain letters also pairs their accented forms.
 - A modern Korean syllable is one letter, and so is each loose consonant or vowel, as in "ㅋㅋ". But loose ones that spell a syllable, as "ㄱㅏ" does, count as that syllable, and so do their look-alikes. A row of loose ones also reaches inside syllables, so with `["ㅇ", "o"]`, 애 and 에 become runs, and can't be paired.
-- A row of signs (accents or vowel signs) applies whatever other signs the letter has, and so do the signs of a row that also lists letters. Thai's and Lao's AM count as signs. Greek's iota subscript counts as the letter iota, and a sign that's typed after it may belong to either letter.
+- A row of signs (accents or vowel signs) applies whatever other signs the letter has, and so do the signs of a row that also lists letters. Thai's and Lao's AM count as signs.
 
 ### Tables that are refused
 - A table is refused if it has an entry that's empty, or has only invisible characters and stretching strokes.
@@ -39,9 +38,9 @@
 ### The merge
 - A claimant is listed twice if two have the same kind, world and id. A `min_length` above 255 is refused even if no claimant is of that kind.
 - Matching names contest each other even if they're from one world, or belong to one player.
-- The day that a claimant was created counts as activity when deciding who's absent, but not as a day played. A guild's activity doesn't make its leader present.
+- The day that a claimant was created isn't a day played. A guild's activity doesn't make its leader present.
 - Worlds and ids are compared as text in a tie, so "10" comes before "9". If both are equal, a character comes before a guild.
-- A temporary name is the lost name with a suffix, which is letters if digits aren't allowed. It starts with "Player" or "Guild" if the lost name wasn't allowed. Suffixes count up by rank, and skip any name like one that anyone had or asked for.
+- A temporary name is the lost name with a suffix, but starts with "Player" or "Guild" if the lost name wasn't allowed. Suffixes count up by rank.
 - If the loser ranks as absent and the keeper doesn't, the reason is that the keeper "had the more recent activity, or its player did", whether or not the keeper itself was played lately. A loser whose player is playing another character, and who loses to one that was played lately, is told only that it "had the more recent activity".
 
 ### Requests
